@@ -1,0 +1,71 @@
+// The state that all connections share: the rooms, and an outbox for each seated client. Only a
+// client's own task writes to its socket, so a slow reader holds nobody up.
+import shared_state { SharedState, Table, Tx, Visitor }
+import tasks
+import ./command { Action, Name }
+import ./room { ClientId, JoinRefusal, Message, Room }
+
+const max_outbox_size = 128 << 10  // A client that falls further behind is disconnected.
+const output_added = tasks.Notify.new()
+
+pub shared port Shared = SharedState<Hall>
+
+// What a client has yet to be sent. If `is_last` is set, its connection ends after that.
+pub data Outbox { text: Text = "", is_last: Bool = false }
+
+data Client { room: Name, outbox: Outbox = Outbox {} }
+
+pub type Hall {
+  rooms: Table<Name, Room> = Table(),
+  clients: Table<ClientId, Client> = Table(),
+  clients_ever: Int = 0,
+}
+
+fn Hall.visit_tables(edit self, edit visitor: Visitor) {
+  @rooms.visit(edit visitor)
+  @clients.visit(edit visitor)
+}
+
+pub fn new() -> SharedState<Hall> { shared_state.new(Hall {}, Hall.visit_tables) }
+
+// Woken whenever something is added to this client's outbox.
+pub fn output_signal(id: ClientId) -> tasks.Notify { output_added.derive(Int(id)) }
+
+// Seats a player, and opens the room if nobody is in it.
+pub fn Hall.join(edit self, edit tx: Tx, player: Name, name: Name) -> ClientId fails JoinRefusal {
+  id = ClientId(@clients_ever)
+  messages = @rooms.get_or_insert(name, Room(name)).join(id, player)
+  @clients_ever += 1
+  @clients.put(id, Client { room: name })
+  @deliver(edit tx, messages)
+  id
+}
+
+pub fn Hall.leave(edit self, edit tx: Tx, id: ClientId) {
+  name = @clients.at(id).room
+  messages = @rooms.at_to_edit(name).leave(id)
+  if @rooms.at(name).is_empty() { @rooms.remove(name) }
+  @clients.remove(id)
+  @deliver(edit tx, messages)
+}
+
+pub fn Hall.act(edit self, edit tx: Tx, id: ClientId, action: Action) {
+  messages = @rooms.at_to_edit(@clients.at(id).room).act(id, action)
+  @deliver(edit tx, messages)
+}
+
+pub fn Hall.has_output(self, id: ClientId) -> Bool { not @clients.at(id).outbox.text.is_empty() }
+
+pub fn Hall.take_outbox(edit self, id: ClientId) -> Outbox {
+  replace(edit @clients.at_to_edit(id).outbox, Outbox {})
+}
+
+fn Hall.deliver(edit self, edit tx: Tx, messages: [Message]) {
+  for message in messages {
+    edit outbox = @clients.at_to_edit(message.to).outbox
+    if outbox.is_last { continue }
+    outbox.is_last = outbox.text.size + message.text.size > max_outbox_size
+    outbox.text.add(if outbox.is_last { "You fell too far behind.\n" } else { message.text[..] })
+    tx.wake_all(output_signal(message.to))
+  }
+}
