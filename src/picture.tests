@@ -1,0 +1,20 @@
+import random
+import ./art { Sketch }
+
+test "panels go three to a band, within 80 columns" {
+  var portrait: Portrait = [['.'; tile_width]; grid.tile_count]
+  portrait[1] = ['(', 'o', ')']
+  lines = arrange(["Ada", "Bea", "Cal", "Dot"].map(name => of_portrait(name, portrait))).lines()
+  expect lines[1] == "    Ada                        Bea                        Cal"
+  expect lines[14] == "    Dot"
+  expect lines[15] == "    A  B  C  D  E  F  G"
+  expect lines[16] == " 1 ...(o)..............."
+  expect lines[25] == "10 ....................."
+  expect lines.all(line => line.size <= 80)
+}
+
+test "an invented portrait is printable ASCII" (seed: u32) {
+  var rng = random.new(seed)
+  text = arrange([of_portrait("Ada", Sketch.invent(edit rng).paint())])
+  expect text.bytes.all(byte => byte is '\n' | ' '..='~')
+}
