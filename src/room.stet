@@ -1,8 +1,7 @@
 // The players who sit together, and what each of them is told. A method returns its messages, and
 // the hall delivers them.
 import ./command { Action, Name }
-
-pub const max_members = 6
+import ./gallery { max_players }
 
 // Stands for one connection, and is never used again, as a name may be.
 pub type ClientId = distinct Int
@@ -21,7 +20,7 @@ pub fn Room.is_empty(self) -> Bool { @members.is_empty() }
 
 pub fn Room.join(edit self, id: ClientId, name: Name) -> List<Message> fails JoinRefusal {
   if @members.any(member => member.name == name) { fail JoinRefusal.name_taken }
-  if @members.size >= max_members { fail JoinRefusal.room_full }
+  if @members.size >= max_players { fail JoinRefusal.room_full }
 
   news = @tell_all("{name} joined.\n")
   @members.push(Member { id, name })

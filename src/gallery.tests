@@ -1,0 +1,36 @@
+fn distance(a: Face, b: Face) -> Int {
+  List.filled_by(grid.tile_count, spot => a.portrait[spot] != b.portrait[spot]).count(it => it)
+}
+
+test "a full gallery has fair shortlists of similar faces, and no two are alike" (seed: u32) {
+  var rng = random.new(seed)
+  gallery = Gallery.invent(edit rng, max_players)
+  for at, shortlist in gallery.shortlists {
+    expect shortlist.count(face => face.portrait == gallery.truth.portrait) == 1
+    expect Set.of(shortlist.map(face => face.name.lower_ascii())).size == 8
+    for face in shortlist {
+      expect shortlist.count(other => distance(face, other) == 0) == 1
+      expect distance(face, gallery.truth) <= 12
+    }
+
+    for earlier in gallery.shortlists[..at] {
+      expect shortlist.any(face => earlier.all(other => distance(face, other) > 0))
+    }
+  }
+}
+
+// A blind guess is right 100 times in 800, give or take 10.
+test "a shortlist doesn't give the true face away by its place, or as the most or least average" {
+  var rng = random.new(1)
+  var by_place = List.filled(shortlist_size, 0), most_average = 0, least_average = 0
+  for _ in 0..800 {
+    gallery = Gallery.invent(edit rng, 1)
+    faces = gallery.shortlists[0]
+    by_place[faces.find(gallery.truth) else panic("it's on the list")] += 1
+    ranked = faces.sorted_by(face => faces.sum(other => distance(face, other)))
+    if ranked[0] == gallery.truth { most_average += 1 }
+    if ranked[7] == gallery.truth { least_average += 1 }
+  }
+
+  for hits in by_place + [most_average, least_average] { expect 70 <= hits <= 130 }
+}
