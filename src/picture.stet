@@ -1,5 +1,6 @@
-// Draws portraits as text, with the letters and numbers that name their tiles.
+// Draws portraits and the wall as text, with the letters and numbers that name their tiles.
 import ./grid { Portrait, Spot, columns, rows, tile_width }
+import ./wall { Wall }
 
 const margin = 3  // for the row numbers
 const panel_width = margin + columns * tile_width
@@ -10,6 +11,18 @@ pub type Panel { lines: List<Text> }
 
 pub fn of_portrait(title: Str, portrait: Portrait) -> Panel {
   panel(title, spot => portrait[spot].utf8_lossy())
+}
+
+pub fn of_wall(wall: Wall) -> Panel { panel("THE WALL", spot => wall_tile(wall, spot)) }
+
+fn wall_tile(wall: Wall, spot: Spot) -> Text {
+  match wall.grout[spot] {
+    0 => (wall.shown[spot] else panic("a clean tile has been shown")).utf8_lossy()
+    1 => "░░░"
+    2 => "▒▒▒"
+    3 => "▓▓▓"
+    4 => "███"
+  }
 }
 
 fn panel(title: Str, draw_tile: fn(Spot) -> Text) -> Panel {

@@ -1,0 +1,101 @@
+// The mosaic as everyone sees it, and the sponge. A Wall holds only the tiles that have been shown,
+// so nothing that's drawn from it can give away a hidden one.
+import random { Rng }
+import ./grid { Portrait, Spot, Tile, tile_count }
+
+pub const sponge_size = 4  // in layers of grout
+pub const max_path_size = 6
+
+// Layers of grout on a tile. At most a spongeful, so that no smear can seal a tile for good.
+pub type Depth = Int where 0 <= it <= sponge_size
+
+pub type PathError = wrong_length | has_gap | crosses_itself
+
+// Where a sponge is dragged: a few different spots, each beside the one before.
+pub type Path { pub readonly spots: List<Spot> }
+  claim every i in 0..@spots.size, j in 0..i { @spots[i] != @spots[j] }
+
+pub fn Path.new(spots: [Spot]) -> Path fails PathError {
+  claim if succeeds { result.spots == spots }
+
+  if not (1 <= spots.size <= max_path_size) { fail PathError.wrong_length }
+  for at in 1..spots.size {
+    if spots[..at].has(spots[at]) { fail PathError.crosses_itself }
+    if not grid.are_neighbors(spots[at - 1], spots[at]) { fail PathError.has_gap }
+  }
+
+  Path { spots: copy spots }
+}
+
+// A tile that has been shown stays in `shown`, even if it's smeared over later.
+pub type Wall { pub readonly grout: [Depth; tile_count], pub readonly shown: [Tile?; tile_count] }
+  claim every spot in 0..tile_count {
+    if @grout[spot] == 0 { @shown[spot] is not none }
+  }
+
+// Covers each tile with one to three layers.
+pub fn Wall.plaster(edit rng: Rng) -> Wall {
+  claim every spot in 0..tile_count { result.shown[spot] is none }
+
+  var grout: [Depth; tile_count] = [1; tile_count]
+  for spot in 0..tile_count { grout[spot] = rng.between(1, 3) }
+  Wall { grout, shown: [none; tile_count] }
+}
+
+// How many spots of the path the sponge cleans. It clogs at the first whose grout doesn't fit.
+pub fn Wall.reach(self, path: Path) -> Size {
+  claim result <= path.spots.size
+  claim path.spots[..result].sum(spot => @grout[spot]) <= 4
+  claim result == path.spots.size or path.spots[..result + 1].sum(spot => @grout[spot]) > 4
+
+  var load = 0
+  for at, spot in path.spots {
+    load += @grout[spot]
+    if load > sponge_size { return at }
+  }
+
+  path.spots.size
+}
+
+// Uncovers the path up to where the sponge clogs, and adds a layer to the rest of it.
+pub fn Wall.wipe(edit self, path: Path, hidden: Portrait) {
+  claim every spot in 0..tile_count {
+    if path.spots[..(old self).reach(path)].has(spot) {
+      @grout[spot] == 0 and @shown[spot] == hidden[spot]
+    } else if path.spots.has(spot) {
+      @grout[spot] == min(old @grout[spot] + 1, 4) and @shown[spot] == old @shown[spot]
+    } else {
+      @grout[spot] == old @grout[spot] and @shown[spot] == old @shown[spot]
+    }
+  }
+
+  reach = @reach(path)
+  for at, spot in path.spots {
+    if at < reach {
+      @shown[spot] = hidden[spot]
+      @grout[spot] = 0
+    } else {
+      @grout[spot] = min(@grout[spot] + 1, sponge_size)
+    }
+  }
+}
+
+// A spot where a tile has been shown that this portrait doesn't have. This alone crosses a face
+// off.
+pub fn Wall.contradiction(self, portrait: Portrait) -> Spot? {
+  claim if result is some(spot) { @shown[spot] is some(tile) and tile != portrait[spot] }
+  claim (result is none) == agrees(self, portrait)
+
+  for spot, shown in @shown {
+    if shown is some(tile) and tile != portrait[spot] { return spot }
+  }
+
+  none
+}
+
+// Every tile that has been shown is this portrait's.
+pub spec fn agrees(wall: Wall, portrait: Portrait) -> Bool {
+  every spot in 0..tile_count {
+    if wall.shown[spot] is some(tile) { tile == portrait[spot] }
+  }
+}
