@@ -1,0 +1,153 @@
+// The rules of one round. The true face and the shortlists are private to this module: the rest of
+// the program gets a player's own View, and the Ending once the round is over.
+import random { Rng }
+import ./gallery { Face, Gallery, is_fair }
+import ./wall { Path, Wall, agrees }
+
+// A player's position in the order of turns.
+pub type Seat = Size
+
+pub type Phase = turn(Seat) | won(Seat) | abandoned
+
+pub type Standing = playing | named_wrong(face: Text) | left
+
+pub data Player { name: Text, shortlist: List<Face>, standing: Standing = :playing }
+
+pub type Refusal =
+  | round_over
+  | out_of_round
+  | not_your_turn
+  | nothing_new
+  | not_on_list
+  | crossed_off
+
+pub type Round {
+  truth: Face,
+  players: List<Player>,
+  pub readonly wall: Wall,
+  pub readonly phase: Phase = :turn(0),
+}
+  claim every player in @players { is_fair(player.shortlist, @truth) }
+  claim agrees(@wall, @truth.portrait)
+
+  // The round never waits for a player who is out of it.
+  claim if @phase is :turn(seat) { seat < @players.size and @players[seat].standing is :playing }
+
+pub fn Round.deal(edit rng: Rng, names: [Text]) -> Round {
+  require 1 <= names.size <= gallery.max_players
+
+  faces = Gallery.invent(edit rng, names.size)
+  players = List.filled_by(names.size, seat => Player {
+    name: names[seat],
+    shortlist: faces.shortlists[seat],
+  })
+
+  Round { truth: faces.truth, players, wall: Wall.plaster(edit rng) }
+}
+
+pub fn Round.is_over(self) -> Bool { @phase is not :turn(_) }
+
+pub fn Round.is_playing(self, seat: Seat) -> Bool { @players[seat].standing is :playing }
+
+pub fn Round.player_name(self, seat: Seat) -> Str { @players[seat].name }
+
+// A player's shortlist, split by what the wall has shown.
+pub data View { remaining: List<Face>, crossed_off: List<Face> }
+
+pub fn Round.view(self, seat: Seat) -> View {
+  require seat < @players.size
+  claim result.remaining == @players[seat].shortlist.filter(face => agrees(@wall, face.portrait))
+  claim result.crossed_off
+    == @players[seat].shortlist.filter(face => not agrees(@wall, face.portrait))
+
+  // Whatever has been wiped or smeared, the player can still win.
+  claim result.remaining.has(@truth) and not result.crossed_off.has(@truth)
+
+  shortlist = @players[seat].shortlist
+  View {
+    remaining: shortlist.filter(face => @wall.contradiction(face.portrait) is none),
+    crossed_off: shortlist.filter(face => @wall.contradiction(face.portrait) is not none),
+  }
+}
+
+pub data Ending { truth: Face, players: List<Player> }
+
+pub fn Round.ending(self) -> Ending? {
+  claim (result is none) == (@phase is :turn(_))
+
+  if @is_over() { Ending { truth: @truth, players: @players } } else { none }
+}
+
+// A wipe has to show a new tile, so nobody can stall a round for ever.
+pub fn Round.wipe(edit self, seat: Seat, path: Path) fails Refusal {
+  require seat < @players.size
+  claim succeeds == (old @phase == :turn(seat) and shows_new_tile(old @wall, path))
+  claim if fails { identical(self, old self) }
+  claim @phase is not :won(_) or @phase == old @phase
+
+  @check_playing(seat)
+  if @phase != :turn(seat) { fail Refusal.not_your_turn }
+  if not shows_new_tile(@wall, path) { fail Refusal.nothing_new }
+
+  @wall.wipe(path, @truth.portrait)
+  @phase = next_turn(@players, seat)
+}
+
+fn shows_new_tile(mosaic: Wall, path: Path) -> Bool {
+  path.spots[..mosaic.reach(path)].any(spot => mosaic.shown[spot] is none)
+}
+
+// On anyone's turn. The true face wins, and any other that remains puts the player out.
+pub fn Round.name_face(edit self, seat: Seat, name: Str) fails Refusal {
+  require seat < @players.size
+  claim if fails { identical(self, old self) }
+  claim if old @phase is :turn(_) and old @players[seat].standing is :playing {
+    (@phase == :won(seat)) == (find_face(old @players[seat].shortlist, name) == old @truth)
+  } else {
+    fails
+  }
+
+  claim if @phase is :won(winner) { winner == seat or @phase == old @phase }
+
+  @check_playing(seat)
+  face = find_face(@players[seat].shortlist, name) else fail Refusal.not_on_list
+  if @wall.contradiction(face.portrait) is not none { fail Refusal.crossed_off }
+
+  if face == @truth { @phase = :won(seat) } else { @put_out(seat, :named_wrong(face.name)) }
+}
+
+fn find_face(shortlist: [Face], name: Str) -> Face? {
+  claim (result is none) == shortlist.all(face => face.name.lower_ascii() != name.lower_ascii())
+  claim if result is some(face) {
+    shortlist.has(face) and face.name.lower_ascii() == name.lower_ascii()
+  }
+
+  shortlist.first_where(face => face.name.lower_ascii() == name.lower_ascii())
+}
+
+pub fn Round.withdraw(edit self, seat: Seat) {
+  require seat < @players.size
+  claim @phase is not :won(_) or @phase == old @phase
+
+  if not @is_over() and @is_playing(seat) { @put_out(seat, :left) }
+}
+
+fn Round.check_playing(self, seat: Seat) fails Refusal {
+  if @is_over() { fail Refusal.round_over }
+  if not @is_playing(seat) { fail Refusal.out_of_round }
+}
+
+fn Round.put_out(edit self, seat: Seat, take standing: Standing) {
+  @players[seat].standing = standing
+  if @phase == :turn(seat) { @phase = next_turn(@players, seat) }
+}
+
+// Goes around to the next player who is still in, which may be the same one.
+fn next_turn(players: [Player], after: Seat) -> Phase {
+  for step in 1..=players.size {
+    seat = (after + step) % players.size
+    if players[seat].standing is :playing { return :turn(seat) }
+  }
+
+  :abandoned
+}
