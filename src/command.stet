@@ -6,7 +6,7 @@ const default_room = "main"
 pub type Name = Text where 1 <= it.size <= 12 and it.bytes.all(b => b is 'a'..='z' | '0'..='9')
 
 // A command for the room that the player is in.
-pub type Action = who
+pub type Action = who | start | look
 
 pub type Command = join(player: Name, room: Name) | act(Action) | help | quit | blank
 
@@ -15,6 +15,8 @@ pub data Misread { hint: Text }
 
 pub const help = """
   join NAME [ROOM]  take a seat, in the room "main" unless you give another
+  start             deal a round to everyone in your room
+  look              show your shortlist and the wall again
   who               list the players in your room
   help              show this
   quit              leave
@@ -28,6 +30,8 @@ pub fn parse(line: [u8]) -> Command fails Misread {
     ["join", player] => :join(parse_name(player), parse_name(default_room))
     ["join", player, room] => :join(parse_name(player), parse_name(room))
     ["join", ..] => fail Misread { hint: "Type join NAME, or join NAME ROOM." }
+    ["start"] => :act(:start)
+    ["look"] => :act(:look)
     ["who"] => :act(:who)
     ["help"] => :help
     ["quit"] => :quit

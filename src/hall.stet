@@ -50,9 +50,11 @@ pub fn Hall.leave(edit self, edit tx: Tx, id: ClientId) {
 }
 
 pub fn Hall.act(edit self, edit tx: Tx, id: ClientId, action: Action) {
-  messages = @rooms.at_to_edit(@clients.at(id).room).act(id, action)
+  messages = @rooms.at_to_edit(@clients.at(id).room).act(id, action, fresh_seed())
   @deliver(edit tx, messages)
 }
+
+fn fresh_seed() -> u64 { Random.bytes(8).load_le64(0) }
 
 pub fn Hall.has_output(self, id: ClientId) -> Bool { not @clients.at(id).outbox.text.is_empty() }
 

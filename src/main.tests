@@ -22,6 +22,39 @@ fn seat(players: [Str]) {
   for player in players { _ = receive(player) }
 }
 
+// A titled picture, as a player reads it off the screen: ten rows of 21 characters.
+data Drawing { title: Text, rows: List<Text> }
+
+fn drawings(screen: Str) -> List<Drawing> {
+  lines = screen.lines().map(line => line.pad_end(80).char_list())
+  var found = List<Drawing>()
+  for at, line in lines {
+    for left in [3, 30, 57] {
+      if cut(line, left) != " A  B  C  D  E  F  G " { continue }
+      rows = lines[at + 1..at + 11].map(row => cut(row, left))
+      found.push(Drawing { title: cut(lines[at - 1], left).trim(), rows })
+    }
+  }
+
+  found
+}
+
+fn cut(line: [Char], left: Int) -> Text { line[left..left + 21].map(c => "{c}").join("") }
+
+fn faces(screen: Str) -> List<Drawing> { drawings(screen).filter(it => it.title != "THE WALL") }
+
+// Starts a round for two or more, and returns each one's shortlist.
+fn start(players: [Str]) -> List<List<Drawing>> {
+  [faces(send(players[0], "start\n"))] + players[1..].map(player => faces(receive(player)))
+}
+
+// Players who compare their lists can tell.
+fn true_face(shortlists: [List<Drawing>]) -> Drawing {
+  shared = shortlists[0].filter(face => shortlists[1].has(face))
+  expect shared.size == 1
+  shared[0]
+}
+
 test "players in a room see each other come and go, and other rooms don't" with scenarios {
   with_server(() => {
     expect receive("ann").starts_with("FACES UNDER THE GROUT\n")
@@ -37,6 +70,51 @@ test "players in a room see each other come and go, and other rooms don't" with 
     expect receive("ann") == "bob left.\n"
     expect receive("cy") == ""
     expect send("bob", "join bob\n").contains("Welcome, bob.")
+  })
+}
+
+test "each player is dealt eight faces of their own, and a wall that's all grout" with scenarios {
+  with_server(() => {
+    seat(["ann", "bob"])
+    shortlists = start(["ann", "bob"])
+    expect shortlists.map(list => Set.of(list.map(face => face.rows)).size) == [8, 8]
+
+    screen = send("bob", "look\n")
+    expect faces(screen) == shortlists[1]
+    expect drawings(screen)[8].rows.join("").char_list().all(c => c is '░' | '▒' | '▓')
+    expect screen.ends_with("Waiting for ann to wipe. You have 8 faces left.\n")
+    for face in shortlists[0] {
+      expect screen.words().has(face.title) == (face == true_face(shortlists))
+    }
+
+    expect send("bob", "start\n") == "! A round is already under way.\n"
+  })
+}
+
+test "a leaver's turn passes on, and a newcomer with their name only watches" with scenarios {
+  with_server(() => {
+    seat(["ann", "bob"])
+    _ = start(["ann", "bob"])
+    close("ann")
+    expect receive("bob") == "ann left.\nYour turn. You have 8 faces left.\n"
+
+    screen = send("ann", "join ann\nlook\n")
+    expect drawings(screen).map(it => it.title) == ["THE WALL", "THE WALL"]
+    expect screen.ends_with("You'll be dealt into the next round.\n")
+
+    close("bob")
+    expect receive("ann").ends_with("Type start for another round.\n")
+    expect faces(send("ann", "start\n")).size == 8
+  })
+}
+
+test "players who start at once get one round" with scenarios {
+  with_server(() => {
+    players: List<Str> = ["ann", "bob", "cy"]
+    seat(players)
+    screens = simulate(only: [], () => tasks.map(players, player => send(player, "start\n")))
+    expect screens.map(screen => faces(screen).size) == [8, 8, 8]
+    expect screens.count(screen => screen.contains("already under way")) == 2
   })
 }
 

@@ -1,7 +1,10 @@
 // The players who sit together, and what each of them is told. A method returns its messages, and
 // the hall delivers them.
+import random
 import ./command { Action, Name }
 import ./gallery { max_players }
+import ./round { Round, Seat }
+import ./screen
 
 // Stands for one connection, and is never used again, as a name may be.
 pub type ClientId = distinct Int
@@ -10,9 +13,15 @@ pub data Message { to: ClientId, text: Text }
 
 pub type JoinRefusal = name_taken | room_full
 
-data Member { id: ClientId, name: Name }
+// `seat` is none for someone who joined after the latest round was dealt.
+data Member { id: ClientId, name: Name, seat: Seat? = none }
 
-pub type Room { name: Name, members: List<Member> = [] }
+pub type Room {
+  name: Name,
+  members: List<Member> = [],
+  latest: Round? = none,  // It stays after it's over, until the next is dealt.
+  rounds_dealt: Int = 0,
+}
 
 pub fn Room.new(name: Name) -> Room { Room { name } }
 
@@ -24,18 +33,67 @@ pub fn Room.join(edit self, id: ClientId, name: Name) -> List<Message> fails Joi
 
   news = @tell_all("{name} joined.\n")
   @members.push(Member { id, name })
-  news + tell(id, "Welcome, {name}. {@roll_call()}")
+  news + tell(id, "Welcome, {name}. {@roll_call()}{@look(none)}")
 }
 
 pub fn Room.leave(edit self, id: ClientId) -> List<Message> {
   member = @members.remove(@position(id))
-  @tell_all("{member.name} left.\n")
+  news = "{member.name} left.\n"
+  if member.seat is some(seat) and @is_in_round() {
+    @game().withdraw(seat)
+    return @announce(news)
+  }
+
+  @tell_all(news)
 }
 
-pub fn Room.act(edit self, id: ClientId, action: Action) -> List<Message> {
+// `seed` decides the round, if the action deals one.
+pub fn Room.act(edit self, id: ClientId, action: Action, seed: u64) -> List<Message> {
+  member = @members[@position(id)]
   match action {
     :who => tell(id, @roll_call())
+    :look => tell(id, @look(member.seat))
+    :start if @is_in_round() => refuse(id, "A round is already under way.")
+    :start => @deal(seed)
   }
+}
+
+fn Room.is_in_round(self) -> Bool { @latest is some(game) and not game.is_over() }
+
+fn Room.game(self) -> edit Round { @latest else panic("a round has been dealt") }
+
+// The first wipe is an advantage, so it moves along by one member each round.
+fn Room.deal(edit self, seed: u64) -> List<Message> {
+  var names = List<Text>()
+  for seat in 0..@members.size {
+    edit member = @members[(@rounds_dealt + seat) % @members.size]
+    member.seat = seat
+    names.push(member.name)
+  }
+
+  var rng = random.new(seed)
+  @latest = Round.deal(edit rng, names)
+  @rounds_dealt += 1
+  @show_boards("Round {@rounds_dealt}. The order is {names.join(", ")}.\n")
+}
+
+fn Room.look(self, seat: Seat?) -> Text {
+  game = @latest else return "Type start when everyone is here.\n"
+  screen.board(game, seat) + screen.prompt(game, seat)
+}
+
+// Tells everyone the news, and what happens next.
+fn Room.announce(self, news: Str) -> List<Message> {
+  @members.map(member => Message {
+    to: member.id,
+    text: news + screen.prompt(@game(), member.seat),
+  })
+}
+
+// The same, below each member's own board.
+fn Room.show_boards(self, news: Str) -> List<Message> {
+  @members.map(member => Message { to: member.id, text: screen.board(@game(), member.seat) })
+    + @announce(news)
 }
 
 fn Room.roll_call(self) -> Text {
@@ -47,6 +105,8 @@ fn Room.position(self, id: ClientId) -> Int {
 }
 
 fn tell(id: ClientId, text: Str) -> List<Message> { [Message { to: id, text }] }
+
+fn refuse(id: ClientId, reason: Str) -> List<Message> { tell(id, "! {reason}\n") }
 
 fn Room.tell_all(self, text: Str) -> List<Message> {
   @members.map(member => Message { to: member.id, text })
