@@ -1,4 +1,6 @@
 // What a player can type. Case doesn't matter.
+import ./grid { Spot }
+import ./wall { Path, max_path_size, sponge_size }
 
 const default_room = "main"
 
@@ -6,7 +8,7 @@ const default_room = "main"
 pub type Name = Text where 1 <= it.size <= 12 and it.bytes.all(b => b is 'a'..='z' | '0'..='9')
 
 // A command for the room that the player is in.
-pub type Action = who | start | look
+pub type Action = who | start | look | wipe(Path) | name_face(Text)
 
 pub type Command = join(player: Name, room: Name) | act(Action) | help | quit | blank
 
@@ -14,29 +16,64 @@ pub type Command = join(player: Name, room: Name) | act(Action) | help | quit | 
 pub data Misread { hint: Text }
 
 pub const help = """
-  join NAME [ROOM]  take a seat, in the room "main" unless you give another
-  start             deal a round to everyone in your room
-  look              show your shortlist and the wall again
-  who               list the players in your room
-  help              show this
-  quit              leave
+
+  A portrait is hidden under the grout. It's one of the faces on your shortlist.
+  Your rivals have other lists. The first to name it wins.
+
+  Find the tiles where your faces differ, and wipe those. Everyone sees what you
+  uncover, and any face that doesn't match is crossed off.
+
+  Grout is ░ 1, ▒ 2, ▓ 3 or █ 4 layers deep, and the sponge holds {sponge_size}. It clogs at
+  the first tile that doesn't fit, and smears a layer onto that tile and the rest
+  of its path. Clean tiles are free to cross.
+
+    join NAME [ROOM]  take a seat, in the room "main" unless you give another
+    start             deal a round to everyone in your room
+    wipe C4 C5 D5     on your turn, drag the sponge over 1 to {max_path_size} tiles in a chain
+    name FACE         on anyone's turn, name the face. If you're wrong, you're out
+    look              show your shortlist and the wall again
+    who               list the players in your room, and their wins
+    help              show this
+    quit              leave
+
 
   """
 
 pub fn parse(line: [u8]) -> Command fails Misread {
   text = line.utf8_lossy().lower_ascii()
-  match text.words().list() {
+  words = text.words().list()
+  match words {
     [] => :blank
     ["join", player] => :join(parse_name(player), parse_name(default_room))
     ["join", player, room] => :join(parse_name(player), parse_name(room))
     ["join", ..] => fail Misread { hint: "Type join NAME, or join NAME ROOM." }
     ["start"] => :act(:start)
+    ["wipe", ..] => :act(:wipe(parse_path(words[1..])))
+    ["name", face] => :act(:name_face(face))
+    ["name", ..] => fail Misread { hint: "Type name, and then the name above one of your faces." }
     ["look"] => :act(:look)
     ["who"] => :act(:who)
     ["help"] => :help
     ["quit"] => :quit
     else => fail Misread { hint: "That isn't a command. Type help for the list." }
   }
+}
+
+fn parse_path(words: [Str]) -> Path fails Misread {
+  spots = words.map(word => parse_spot(word))
+  Path(spots) catch e {
+    fail Misread {
+      hint: match e {
+        :wrong_length => "A wipe covers 1 to {max_path_size} tiles, as in wipe C4 C5 D5."
+        :has_gap => "Each tile has to share a side with the one before it."
+        :crosses_itself => "A wipe can't go over a tile twice."
+      },
+    }
+  }
+}
+
+fn parse_spot(word: Str) -> Spot fails Misread {
+  grid.parse_spot(word) else fail Misread { hint: "The tiles run from A1 to G10." }
 }
 
 fn parse_name(word: Str) -> Name fails Misread {

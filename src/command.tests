@@ -4,6 +4,12 @@ expect parse("") == :blank
 expect parse("join") fails Misread { .. }
 expect parse("join thirteenchars") fails Misread { .. }
 expect parse("join a\u{1b}[2J") fails Misread { .. }
+expect parse("wipe C4 c5 D5") == :act(:wipe(Path([23, 30, 31])))
+expect parse("wipe") fails Misread { hint: "A wipe covers 1 to 6 tiles, as in wipe C4 C5 D5." }
+expect parse("wipe c4 h4") fails Misread { hint: "The tiles run from A1 to G10." }
+expect parse("wipe g1 a2") fails Misread { .. }
+expect parse("name Opal") == :act(:name_face("opal"))
+expect help.lines().all(line => line.char_count() <= 80)
 
 test "any bytes are a command or get a hint of one plain line" (line: List<u8>) {
   _ = parse(line) catch e {

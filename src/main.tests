@@ -118,6 +118,95 @@ test "players who start at once get one round" with scenarios {
   })
 }
 
+fn Drawing.tile(self, spot: Int) -> Text {
+  @rows[spot / 7].char_list()[spot % 7 * 3..][..3].map(c => "{c}").join("")
+}
+
+fn spot_name(spot: Int) -> Text { "{"ABCDEFG"[spot % 7..][..1]}{spot / 7 + 1}" }
+
+test "on screen, wipes show the true tiles and cross off just the faces that differ"
+    with scenarios {
+  with_server(() => {
+    players: List<Str> = ["ann", "bob"]
+    seat(players)
+    var lists = start(players), shown = List<Int>()
+    truth = true_face(lists)
+
+    // Each wipes one tile where their own faces differ, until one of them is sure.
+    while lists.all(list => list.size > 1) {
+      wiper = shown.size % 2
+      spot = List
+          .filled_by(70, i => i)
+          .find_where(i => lists[wiper].any(face => face.tile(i) != lists[wiper][0].tile(i)))
+        else panic("two faces look the same")
+      shown.push(spot)
+
+      own_screen = send(players[wiper], "wipe {spot_name(spot)}\n")
+      for at, player in players {
+        screen = if at == wiper { own_screen } else { receive(player) }
+        expect screen.contains("{players[wiper]} uncovered {spot_name(spot)}.\n")
+        for face in lists[at] {
+          is_crossed_off = screen.contains("{face.title} by {spot_name(spot)}")
+          expect is_crossed_off == (face.tile(spot) != truth.tile(spot))
+        }
+
+        lists[at].retain(face => face.tile(spot) == truth.tile(spot))
+        expect faces(screen) == lists[at]
+        wall = drawings(screen)[lists[at].size]
+        for i in 0..70 { expect (wall.tile(i) == truth.tile(i)) == shown.has(i) }
+      }
+    }
+
+    winner = players[if lists[0].size == 1 { 0 } else { 1 }]
+    expect send(winner, "look\n").ends_with("Only {truth.title} is left!\n")
+    screen = send(winner, "name {truth.title}\n")
+    expect faces(screen) == [truth]
+    expect screen.contains("{winner} named {truth.title}, and wins!")
+    expect screen.contains("{winner} (1 win)")
+    expect send("ann", "start\n").contains("Round 2. The order is bob, ann.")
+  })
+}
+
+test "a refused move is private, and a long wipe clogs" with scenarios {
+  with_server(() => {
+    seat(["ann", "bob"])
+    expect send("ann", "wipe a1\n") == "! No round is under way. Type start to deal one.\n"
+    _ = start(["ann", "bob"])
+    expect send("bob", "wipe a1\n") == "! It isn't your turn to wipe.\n"
+    expect send("bob", "name nobody\n") == "! No face on your shortlist has that name.\n"
+    expect receive("ann") == ""
+    expect send("ann", "wipe a1 b1 c1 d1 e1 f1\n").contains(" and smeared ")
+    expect send("cy", "join cy\nname ada\n").ends_with("! You aren't in this round.\n")
+  })
+}
+
+test "a wrong name is kept from rivals, and the face is revealed when all are out" with scenarios {
+  with_server(() => {
+    seat(["ann", "bob"])
+    lists = start(["ann", "bob"])
+    truth = true_face(lists)
+    wrong = lists.map(list => list.filter(face => face != truth)[0].title)
+
+    expect send("ann", "name {wrong[0]}\n").ends_with("You're out of this round.\n")
+    expect receive("bob")
+      == "ann named the wrong face, and is out.\nYour turn. You have 8 faces left.\n"
+    expect send("ann", "name {truth.title}\n") == "! You aren't in this round.\n"
+    expect send("bob", "name {wrong[1]}\n").contains("It was {truth.title}.\n")
+  })
+}
+
+test "of players who name the face at once, just one wins" with scenarios {
+  with_server(() => {
+    players: List<Str> = ["ann", "bob", "cy"]
+    seat(players)
+    truth = true_face(start(players))
+    screens = simulate(only: [], () => tasks.map(players, it => send(it, "name {truth.title}\n")))
+    expect screens.all(screen => screen.count("and wins!") == 1)
+    expect screens.count(screen => screen.contains("! No round is under way.")) == 2
+    expect send("ann", "who\n").count("(1 win)") == 1
+  })
+}
+
 test "a typo gets a hint, but an endless line or a browser is cut off" with scenarios {
   with_server(() => {
     seat(["ann"])

@@ -3,8 +3,9 @@
 import random
 import ./command { Action, Name }
 import ./gallery { max_players }
-import ./round { Round, Seat }
+import ./round { Refusal, Round, Seat }
 import ./screen
+import ./wall { Path }
 
 // Stands for one connection, and is never used again, as a name may be.
 pub type ClientId = distinct Int
@@ -14,7 +15,7 @@ pub data Message { to: ClientId, text: Text }
 pub type JoinRefusal = name_taken | room_full
 
 // `seat` is none for someone who joined after the latest round was dealt.
-data Member { id: ClientId, name: Name, seat: Seat? = none }
+data Member { id: ClientId, name: Name, seat: Seat? = none, wins: Int = 0 }
 
 pub type Room {
   name: Name,
@@ -41,7 +42,7 @@ pub fn Room.leave(edit self, id: ClientId) -> List<Message> {
   news = "{member.name} left.\n"
   if member.seat is some(seat) and @is_in_round() {
     @game().withdraw(seat)
-    return @announce(news)
+    return @report(news)
   }
 
   @tell_all(news)
@@ -55,7 +56,33 @@ pub fn Room.act(edit self, id: ClientId, action: Action, seed: u64) -> List<Mess
     :look => tell(id, @look(member.seat))
     :start if @is_in_round() => refuse(id, "A round is already under way.")
     :start => @deal(seed)
+    :wipe(path) => @wipe(member, path) catch e { refuse(id, screen.explain(e)) }
+    :name_face(name) => @name_face(member, name) catch e { refuse(id, screen.explain(e)) }
   }
+}
+
+fn Room.wipe(edit self, member: Member, path: Path) -> List<Message> fails Refusal {
+  seat = @seat_of(member)
+  reach = @game().wall.reach(path)
+  @game().wipe(seat, path)
+  @show_boards("{member.name} {screen.stroke(path, reach)}.\n")
+}
+
+// Rivals aren't told which wrong face was named, since it's part of a private shortlist.
+fn Room.name_face(edit self, member: Member, name: Str) -> List<Message> fails Refusal {
+  seat = @seat_of(member)
+  @game().name_face(seat, name)
+  if @game().phase != :won(seat) {
+    return @report("{member.name} named the wrong face, and is out.\n")
+  }
+
+  @members[@position(member.id)].wins += 1
+  @report("")
+}
+
+fn Room.seat_of(self, member: Member) -> Seat fails Refusal {
+  if not @is_in_round() { fail Refusal.round_over }
+  member.seat else fail Refusal.out_of_round
 }
 
 fn Room.is_in_round(self) -> Bool { @latest is some(game) and not game.is_over() }
@@ -82,6 +109,12 @@ fn Room.look(self, seat: Seat?) -> Text {
   screen.board(game, seat) + screen.prompt(game, seat)
 }
 
+// Tells everyone news that may have ended the round.
+fn Room.report(self, news: Str) -> List<Message> {
+  if @is_in_round() { return @announce(news) }
+  @show_boards("{news}{screen.outcome(@game())}{@roll_call()}")
+}
+
 // Tells everyone the news, and what happens next.
 fn Room.announce(self, news: Str) -> List<Message> {
   @members.map(member => Message {
@@ -97,7 +130,11 @@ fn Room.show_boards(self, news: Str) -> List<Message> {
 }
 
 fn Room.roll_call(self) -> Text {
-  "In room {@name}: {@members.map(member => member.name).join(", ")}.\n"
+  "In room {@name}: {@members.map(member => member.label()).join(", ")}.\n"
+}
+
+fn Member.label(self) -> Text {
+  if @wins == 0 { @name } else { "{@name} ({@wins.with_noun("win", "wins")})" }
 }
 
 fn Room.position(self, id: ClientId) -> Int {

@@ -2,12 +2,16 @@
 import ./gallery { Face }
 import ./grid
 import ./picture { Panel }
-import ./round { Round, Seat }
-import ./wall { Wall }
+import ./round { Refusal, Round, Seat }
+import ./wall { Path, Wall }
 
 // The wall comes last, so that it stays in sight on a short terminal.
 pub fn board(game: Round, seat: Seat?) -> Text {
   wall_panel = picture.of_wall(game.wall)
+  if game.ending() is some(ending) {
+    return picture.arrange([face_panel(ending.truth), wall_panel])
+  }
+
   view = game.view(seat else return picture.arrange([wall_panel]))
 
   var text = picture.arrange(view.remaining.map(face_panel) + [wall_panel])
@@ -36,4 +40,28 @@ pub fn prompt(game: Round, seat: Seat?) -> Text {
   "{if own == wiper { "Your turn." } else { waiting[..] }} {faces_left(game.view(own).remaining)}\n"
 }
 
-fn faces_left(faces: [Face]) -> Text { "You have {faces.size.with_noun("face", "faces")} left." }
+fn faces_left(faces: [Face]) -> Text {
+  if faces is [only] { "Only {only.name} is left!" } else { "You have {faces.size} faces left." }
+}
+
+// As in "uncovered C4 C5 and smeared D5".
+pub fn stroke(path: Path, reach: Size) -> Text {
+  names = path.spots.map(spot => grid.spot_name(spot))
+  uncovered = "uncovered {names[..reach].join(" ")}"
+  if reach == names.size { uncovered } else { "{uncovered} and smeared {names[reach..].join(" ")}" }
+}
+
+pub fn outcome(game: Round) -> Text {
+  face = (game.ending() else panic("the round is over")).truth.name
+  :won(winner) = game.phase else return "Nobody is left in the round. It was {face}.\n"
+  "{game.player_name(winner)} named {face}, and wins!\n"
+}
+
+pub table explain(refusal: Refusal) -> Str {
+  :round_over    => "No round is under way. Type start to deal one."
+  :out_of_round  => "You aren't in this round."
+  :not_your_turn => "It isn't your turn to wipe."
+  :nothing_new   => "The sponge has to uncover a tile that hasn't been shown yet."
+  :not_on_list   => "No face on your shortlist has that name."
+  :crossed_off   => "That face is already crossed off."
+}
