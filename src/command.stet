@@ -8,7 +8,7 @@ const default_room = "main"
 pub type Name = Text where 1 <= it.size <= 12 and it.bytes.all(b => b is 'a'..='z' | '0'..='9')
 
 // A command for the room that the player is in.
-pub type Action = who | start | look | wipe(Path) | name_face(Text)
+pub type Action = who | start | look | review | wipe(Path) | name_face(Text)
 
 pub type Command = join(player: Name, room: Name) | act(Action) | help | quit | blank
 
@@ -32,6 +32,7 @@ pub const help = """
     wipe C4 C5 D5     on your turn, drag the sponge over 1 to {max_path_size} tiles in a chain
     name FACE         on anyone's turn, name the face. If you're wrong, you're out
     look              show your shortlist and the wall again
+    review            show how much each wipe of the last round helped each player
     who               list the players in your room, and their wins
     help              show this
     quit              leave
@@ -52,6 +53,7 @@ pub fn parse(line: [u8]) -> Command fails Misread {
     ["name", face] => :act(:name_face(face))
     ["name", ..] => fail Misread { hint: "Type name, and then the name above one of your faces." }
     ["look"] => :act(:look)
+    ["review"] => :act(:review)
     ["who"] => :act(:who)
     ["help"] => :help
     ["quit"] => :quit

@@ -124,12 +124,18 @@ fn Drawing.tile(self, spot: Int) -> Text {
 
 fn spot_name(spot: Int) -> Text { "{"ABCDEFG"[spot % 7..][..1]}{spot / 7 + 1}" }
 
+fn review_line(player: Str, before: Int, after: Int) -> Text {
+  bar = "o".repeat(after).pad_end(before, 'x').pad_end(8, '.')
+  amount = if before == after { "no help" } else { "{before - after} crossed off" }
+  "     {player}  {bar}  {amount}, {after} left\n"
+}
+
 test "on screen, wipes show the true tiles and cross off just the faces that differ"
     with scenarios {
   with_server(() => {
     players: List<Str> = ["ann", "bob"]
     seat(players)
-    var lists = start(players), shown = List<Int>()
+    var lists = start(players), shown = List<Int>(), helped = List<Text>()
     truth = true_face(lists)
 
     // Each wipes one tile where their own faces differ, until one of them is sure.
@@ -141,6 +147,7 @@ test "on screen, wipes show the true tiles and cross off just the faces that dif
         else panic("two faces look the same")
       shown.push(spot)
 
+      var entry = "{shown.size}. {players[wiper]} uncovered {spot_name(spot)}.\n"
       own_screen = send(players[wiper], "wipe {spot_name(spot)}\n")
       for at, player in players {
         screen = if at == wiper { own_screen } else { receive(player) }
@@ -150,11 +157,15 @@ test "on screen, wipes show the true tiles and cross off just the faces that dif
           expect is_crossed_off == (face.tile(spot) != truth.tile(spot))
         }
 
+        before = lists[at].size
         lists[at].retain(face => face.tile(spot) == truth.tile(spot))
+        entry.add(review_line(player, before, lists[at].size))
         expect faces(screen) == lists[at]
         wall = drawings(screen)[lists[at].size]
         for i in 0..70 { expect (wall.tile(i) == truth.tile(i)) == shown.has(i) }
       }
+
+      helped.push(entry)
     }
 
     winner = players[if lists[0].size == 1 { 0 } else { 1 }]
@@ -163,6 +174,11 @@ test "on screen, wipes show the true tiles and cross off just the faces that dif
     expect faces(screen) == [truth]
     expect screen.contains("{winner} named {truth.title}, and wins!")
     expect screen.contains("{winner} (1 win)")
+
+    review = send(winner, "review\n")
+    expect screen.starts_with(review)
+    expect review.count(" uncovered ") == shown.size
+    for expected in helped { expect review.contains(expected) }
     expect send("ann", "start\n").contains("Round 2. The order is bob, ann.")
   })
 }
@@ -174,6 +190,7 @@ test "a refused move is private, and a long wipe clogs" with scenarios {
     _ = start(["ann", "bob"])
     expect send("bob", "wipe a1\n") == "! It isn't your turn to wipe.\n"
     expect send("bob", "name nobody\n") == "! No face on your shortlist has that name.\n"
+    expect send("bob", "review\n") == "! There's a review once a round is over.\n"
     expect receive("ann") == ""
     expect send("ann", "wipe a1 b1 c1 d1 e1 f1\n").contains(" and smeared ")
     expect send("cy", "join cy\nname ada\n").ends_with("! You aren't in this round.\n")

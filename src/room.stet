@@ -3,6 +3,7 @@
 import random
 import ./command { Action, Name }
 import ./gallery { max_players }
+import ./review
 import ./round { Refusal, Round, Seat }
 import ./screen
 import ./wall { Path }
@@ -54,6 +55,10 @@ pub fn Room.act(edit self, id: ClientId, action: Action, seed: u64) -> List<Mess
   match action {
     :who => tell(id, @roll_call())
     :look => tell(id, @look(member.seat))
+    :review => match @latest?.ending() {
+      some(ending) => tell(id, review.text(ending))
+      none => refuse(id, "There's a review once a round is over.")
+    }
     :start if @is_in_round() => refuse(id, "A round is already under way.")
     :start => @deal(seed)
     :wipe(path) => @wipe(member, path) catch e { refuse(id, screen.explain(e)) }
@@ -111,8 +116,8 @@ fn Room.look(self, seat: Seat?) -> Text {
 
 // Tells everyone news that may have ended the round.
 fn Room.report(self, news: Str) -> List<Message> {
-  if @is_in_round() { return @announce(news) }
-  @show_boards("{news}{screen.outcome(@game())}{@roll_call()}")
+  ending = @game().ending() else return @announce(news)
+  @tell_all(review.text(ending)) + @show_boards("{news}{screen.outcome(@game())}{@roll_call()}")
 }
 
 // Tells everyone the news, and what happens next.

@@ -13,6 +13,12 @@ pub type Standing = playing | named_wrong(face: Text) | left
 
 pub data Player { name: Text, shortlist: List<Face>, standing: Standing = :playing }
 
+// How many of a player's faces remained, on either side of a wipe.
+pub data Help { before: Size, after: Size }
+
+// `help` has an item for each seat, which is none if that player was already out.
+pub data Wipe { seat: Seat, path: Path, reach: Size, help: List<Help?> }
+
 pub type Refusal =
   | round_over
   | out_of_round
@@ -24,6 +30,7 @@ pub type Refusal =
 pub type Round {
   truth: Face,
   players: List<Player>,
+  wipes: List<Wipe> = [],
   pub readonly wall: Wall,
   pub readonly phase: Phase = :turn(0),
 }
@@ -70,12 +77,12 @@ pub fn Round.view(self, seat: Seat) -> View {
   }
 }
 
-pub data Ending { truth: Face, players: List<Player> }
+pub data Ending { truth: Face, players: List<Player>, wipes: List<Wipe> }
 
 pub fn Round.ending(self) -> Ending? {
   claim (result is none) == (@phase is :turn(_))
 
-  if @is_over() { Ending { truth: @truth, players: @players } } else { none }
+  if @is_over() { Ending { truth: @truth, players: @players, wipes: @wipes } } else { none }
 }
 
 // A wipe has to show a new tile, so nobody can stall a round for ever.
@@ -84,13 +91,41 @@ pub fn Round.wipe(edit self, seat: Seat, path: Path) fails Refusal {
   claim succeeds == (old @phase == :turn(seat) and shows_new_tile(old @wall, path))
   claim if fails { identical(self, old self) }
   claim @phase is not :won(_) or @phase == old @phase
+  claim if succeeds {
+    @wipes.size == old @wipes.size + 1
+      and @wipes[..@wipes.size - 1] == old @wipes
+      and records_help(@wipes[@wipes.size - 1], @players, old @wall, @wall)
+  }
 
   @check_playing(seat)
   if @phase != :turn(seat) { fail Refusal.not_your_turn }
   if not shows_new_tile(@wall, path) { fail Refusal.nothing_new }
 
+  before = @wall
   @wall.wipe(path, @truth.portrait)
+  help = @players.map(player => measure_help(player, before, @wall))
+  @wipes.push(Wipe { seat, path, reach: before.reach(path), help })
   @phase = next_turn(@players, seat)
+}
+
+fn measure_help(player: Player, before: Wall, after: Wall) -> Help? {
+  if player.standing is not :playing { return none }
+  Help { before: count_remaining(player, before), after: count_remaining(player, after) }
+}
+
+fn count_remaining(player: Player, mosaic: Wall) -> Size {
+  player.shortlist.count(face => mosaic.contradiction(face.portrait) is none)
+}
+
+spec fn records_help(wipe: Wipe, players: [Player], before: Wall, after: Wall) -> Bool {
+  wipe.help.size == players.size and every seat, player in players {
+    match wipe.help[seat] {
+      none => player.standing is not :playing
+      some(help) => player.standing is :playing
+        and help.before == player.shortlist.count(face => agrees(before, face.portrait))
+        and help.after == player.shortlist.count(face => agrees(after, face.portrait))
+    }
+  }
 }
 
 fn shows_new_tile(mosaic: Wall, path: Path) -> Bool {

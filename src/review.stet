@@ -1,0 +1,47 @@
+// Tells the story of a finished round: how much each wipe helped each player.
+import unicode
+import ./gallery { shortlist_size }
+import ./round { Ending, Help, Player, Wipe }
+import ./screen
+
+pub fn text(ending: Ending) -> Text {
+  var story = "\nREVIEW\n"
+  for at, wipe in ending.wipes { story.add("{at + 1}. {describe_wipe(ending.players, wipe)}") }
+  if ending.wipes.is_empty() { story.add("Nobody wiped.\n") } else { story.add(totals(ending)) }
+
+  for player in ending.players {
+    if player.standing is :named_wrong(face) { story.add("{player.name} wrongly named {face}.\n") }
+  }
+
+  story
+}
+
+fn describe_wipe(players: [Player], wipe: Wipe) -> Text {
+  rows = List.filled_by(players.size, seat => help_row(players[seat].name, wipe.help[seat]))
+  heading = "{players[wipe.seat].name} {screen.stroke(wipe.path, wipe.reach)}.\n"
+  heading + unicode.format_table(rows, [])
+}
+
+// The bar has an o for each face that remained, and an x for each that this wipe crossed off.
+fn help_row(name: Str, help: Help?) -> List<Text> {
+  Help { before, after } = help else return ["     {name}", "was out"]
+  bar = "o".repeat(after) + "x".repeat(before - after) + ".".repeat(shortlist_size - before)
+  amount = if before == after { "no help" } else { "{before - after} crossed off" }
+  ["     {name}", bar, "{amount}, {after} left"]
+}
+
+fn totals(ending: Ending) -> Text {
+  var rows: List<List<Text>> = [["Faces crossed off by", "for themselves", "for rivals"]]
+  for seat, player in ending.players {
+    wipes = ending.wipes.filter(wipe => wipe.seat == seat)
+    own = wipes.sum(wipe => crossed_off(wipe.help[seat]))
+    all = wipes.sum(wipe => wipe.help.sum(help => crossed_off(help)))
+    rows.push(["     {player.name}", "{own}", "{all - own}"])
+  }
+
+  "\n" + unicode.format_table(rows, [:left, :right, :right])
+}
+
+fn crossed_off(help: Help?) -> Int {
+  if help is some(it) { it.before - it.after } else { 0 }
+}
