@@ -19,6 +19,7 @@ pub type Hall {
   rooms: Table<Name, Room> = Table(),
   clients: Table<ClientId, Client> = Table(),
   clients_ever: Int = 0,
+  turn_time: Duration,
 }
 
 fn Hall.visit_tables(edit self, edit visitor: Visitor) {
@@ -26,7 +27,9 @@ fn Hall.visit_tables(edit self, edit visitor: Visitor) {
   @clients.visit(edit visitor)
 }
 
-pub fn new() -> SharedState<Hall> { shared_state.new(Hall {}, Hall.visit_tables) }
+pub fn new(turn_time: Duration) -> SharedState<Hall> {
+  shared_state.new(Hall { turn_time }, Hall.visit_tables)
+}
 
 // Woken whenever something is added to this client's outbox.
 pub fn output_signal(id: ClientId) -> tasks.Notify { output_added.derive(Int(id)) }
@@ -34,7 +37,7 @@ pub fn output_signal(id: ClientId) -> tasks.Notify { output_added.derive(Int(id)
 // Seats a player, and opens the room if nobody is in it.
 pub fn Hall.join(edit self, edit tx: Tx, player: Name, name: Name) -> ClientId fails JoinRefusal {
   id = ClientId(@clients_ever)
-  messages = @rooms.get_or_insert(name, Room(name)).join(id, player)
+  messages = @rooms.get_or_insert(name, Room(name, @turn_time)).join(id, player)
   @clients_ever += 1
   @clients.put(id, Client { room: name })
   @deliver(edit tx, messages)
@@ -43,14 +46,38 @@ pub fn Hall.join(edit self, edit tx: Tx, player: Name, name: Name) -> ClientId f
 
 pub fn Hall.leave(edit self, edit tx: Tx, id: ClientId) {
   name = @clients.at(id).room
-  messages = @rooms.at_to_edit(name).leave(id)
+  messages = @rooms.at_to_edit(name).leave(id, Clock.monotonic())
   if @rooms.at(name).is_empty() { @rooms.remove(name) }
   @clients.remove(id)
   @deliver(edit tx, messages)
 }
 
 pub fn Hall.act(edit self, edit tx: Tx, id: ClientId, action: Action) {
-  messages = @rooms.at_to_edit(@clients.at(id).room).act(id, action, fresh_seed())
+  name = @clients.at(id).room
+  messages = @rooms.at_to_edit(name).act(id, action, Clock.monotonic(), fresh_seed())
+  @deliver(edit tx, messages)
+}
+
+// Runs in the background until the server stops. A panic in one room leaves the others running.
+pub fn keep_time() {
+  while tasks.sleep(1s) is :woke {
+    for name in shared_state.read(Shared, state => state.overdue_rooms(Clock.monotonic())) {
+      tasks.isolated(() => {
+        shared_state.change(Shared, (state, tx) => state.end_overdue_turn(edit tx, name))
+      }) catch why {
+        Log.line("couldn't end a turn in room {name}: {why}")
+      }
+    }
+  }
+}
+
+fn Hall.overdue_rooms(self, now: MonotonicTime) -> List<Name> {
+  @rooms.keys_where((_, each) => each.is_overdue(now))
+}
+
+fn Hall.end_overdue_turn(edit self, edit tx: Tx, name: Name) {
+  edit overdue = @rooms.get_to_edit(name) else return  // Everyone may have left since.
+  messages = overdue.end_overdue_turn(Clock.monotonic())
   @deliver(edit tx, messages)
 }
 

@@ -224,6 +224,47 @@ test "of players who name the face at once, just one wins" with scenarios {
   })
 }
 
+test "a turn lasts two minutes, and missing a second puts a player out" with scenarios {
+  with_server(() => {
+    seat(["ann", "bob"])
+    wait(5m)
+    _ = start(["ann", "bob"])
+    wait(115s)
+    expect receive("bob") == ""
+    wait(5s)
+    expect receive("bob") == "ann ran out of time.\nYour turn. You have 8 faces left.\n"
+
+    wait(100s)
+    _ = send("bob", "wipe a1\n")
+    wait(115s)
+    expect receive("bob") == ""
+    wait(5s)
+    expect receive("bob").starts_with("ann ran out of time again, and is out.\nYour turn.")
+
+    wait(245s)
+    expect receive("bob").contains("Nobody is left in the round.")
+  })
+}
+
+test "when a player drops out, the clock starts again only if the turn was theirs" with scenarios {
+  (dropper, wiper, left) = each(("ann", "bob", 115s), ("bob", "ann", 15s))
+  is_by_leaving = each(true, false)
+  with_server(() => {
+    players: List<Str> = ["ann", "bob", "cy"]
+    seat(players)
+    lists = start(players)
+    own = lists[if dropper == "ann" { 0 } else { 1 }]
+    wrong = own.filter(face => face != true_face(lists))[0].title
+
+    wait(100s)
+    _ = send(dropper, if is_by_leaving { "quit\n" } else { "name {wrong}\n" })
+    wait(left)
+    expect not receive("cy").contains("ran out of time")
+    wait(6s)
+    expect receive("cy").starts_with("{wiper} ran out of time.\n")
+  })
+}
+
 test "a typo gets a hint, but an endless line or a browser is cut off" with scenarios {
   with_server(() => {
     seat(["ann"])

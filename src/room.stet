@@ -23,9 +23,11 @@ pub type Room {
   members: List<Member> = [],
   latest: Round? = none,  // It stays after it's over, until the next is dealt.
   rounds_dealt: Int = 0,
+  turn_time: Duration,
+  turn_began: MonotonicTime = MonotonicTime.distant_past(),
 }
 
-pub fn Room.new(name: Name) -> Room { Room { name } }
+pub fn Room.new(name: Name, turn_time: Duration) -> Room { Room { name, turn_time } }
 
 pub fn Room.is_empty(self) -> Bool { @members.is_empty() }
 
@@ -38,10 +40,11 @@ pub fn Room.join(edit self, id: ClientId, name: Name) -> List<Message> fails Joi
   news + tell(id, "Welcome, {name}. {@roll_call()}{@look(none)}")
 }
 
-pub fn Room.leave(edit self, id: ClientId) -> List<Message> {
+pub fn Room.leave(edit self, id: ClientId, now: MonotonicTime) -> List<Message> {
   member = @members.remove(@position(id))
   news = "{member.name} left.\n"
   if member.seat is some(seat) and @is_in_round() {
+    if @game().phase == :turn(seat) { @turn_began = now }
     @game().withdraw(seat)
     return @report(news)
   }
@@ -50,7 +53,13 @@ pub fn Room.leave(edit self, id: ClientId) -> List<Message> {
 }
 
 // `seed` decides the round, if the action deals one.
-pub fn Room.act(edit self, id: ClientId, action: Action, seed: u64) -> List<Message> {
+pub fn Room.act(
+  edit self,
+  id: ClientId,
+  action: Action,
+  now: MonotonicTime,
+  seed: u64,
+) -> List<Message> {
   member = @members[@position(id)]
   match action {
     :who => tell(id, @roll_call())
@@ -60,29 +69,48 @@ pub fn Room.act(edit self, id: ClientId, action: Action, seed: u64) -> List<Mess
       none => refuse(id, "There's a review once a round is over.")
     }
     :start if @is_in_round() => refuse(id, "A round is already under way.")
-    :start => @deal(seed)
-    :wipe(path) => @wipe(member, path) catch e { refuse(id, screen.explain(e)) }
-    :name_face(name) => @name_face(member, name) catch e { refuse(id, screen.explain(e)) }
+    :start => @deal(now, seed)
+    :wipe(path) => @wipe(member, path, now) catch e { refuse(id, screen.explain(e)) }
+    :name_face(name) => @name_face(member, name, now) catch e { refuse(id, screen.explain(e)) }
   }
 }
 
-fn Room.wipe(edit self, member: Member, path: Path) -> List<Message> fails Refusal {
+fn Room.wipe(edit self, member: Member, path: Path, now: MonotonicTime) -> List<Message>
+    fails Refusal {
   seat = @seat_of(member)
   reach = @game().wall.reach(path)
   @game().wipe(seat, path)
+  @turn_began = now
   @show_boards("{member.name} {screen.stroke(path, reach)}.\n")
 }
 
 // Rivals aren't told which wrong face was named, since it's part of a private shortlist.
-fn Room.name_face(edit self, member: Member, name: Str) -> List<Message> fails Refusal {
+fn Room.name_face(edit self, member: Member, name: Str, now: MonotonicTime) -> List<Message>
+    fails Refusal {
   seat = @seat_of(member)
+  had_turn = @game().phase == :turn(seat)
   @game().name_face(seat, name)
+  if had_turn { @turn_began = now }
   if @game().phase != :won(seat) {
     return @report("{member.name} named the wrong face, and is out.\n")
   }
 
   @members[@position(member.id)].wins += 1
   @report("")
+}
+
+pub fn Room.is_overdue(self, now: MonotonicTime) -> Bool {
+  @is_in_round() and now - @turn_began >= @turn_time
+}
+
+pub fn Room.end_overdue_turn(edit self, now: MonotonicTime) -> List<Message> {
+  if not @is_overdue(now) { return [] }
+  :turn(seat) = @game().phase else panic("a round is under way")
+  @game().miss_turn(seat)
+  @turn_began = now
+
+  penalty = if @game().is_playing(seat) { "" } else { " again, and is out" }
+  @report("{@game().player_name(seat)} ran out of time{penalty}.\n")
 }
 
 fn Room.seat_of(self, member: Member) -> Seat fails Refusal {
@@ -95,7 +123,7 @@ fn Room.is_in_round(self) -> Bool { @latest is some(game) and not game.is_over()
 fn Room.game(self) -> edit Round { @latest else panic("a round has been dealt") }
 
 // The first wipe is an advantage, so it moves along by one member each round.
-fn Room.deal(edit self, seed: u64) -> List<Message> {
+fn Room.deal(edit self, now: MonotonicTime, seed: u64) -> List<Message> {
   var names = List<Text>()
   for seat in 0..@members.size {
     edit member = @members[(@rounds_dealt + seat) % @members.size]
@@ -106,7 +134,10 @@ fn Room.deal(edit self, seed: u64) -> List<Message> {
   var rng = random.new(seed)
   @latest = Round.deal(edit rng, names)
   @rounds_dealt += 1
-  @show_boards("Round {@rounds_dealt}. The order is {names.join(", ")}.\n")
+  @turn_began = now
+  @show_boards(
+    "Round {@rounds_dealt}. The order is {names.join(", ")}. A turn lasts {@turn_time}.\n"
+  )
 }
 
 fn Room.look(self, seat: Seat?) -> Text {

@@ -4,14 +4,21 @@ import random { Rng }
 import ./gallery { Face, Gallery, is_fair }
 import ./wall { Path, Wall, agrees }
 
+const max_missed_turns = 2
+
 // A player's position in the order of turns.
 pub type Seat = Size
 
 pub type Phase = turn(Seat) | won(Seat) | abandoned
 
-pub type Standing = playing | named_wrong(face: Text) | left
+pub type Standing = playing | named_wrong(face: Text) | left | too_slow
 
-pub data Player { name: Text, shortlist: List<Face>, standing: Standing = :playing }
+pub data Player {
+  name: Text,
+  shortlist: List<Face>,
+  standing: Standing = :playing,
+  missed_turns: Int = 0,
+}
 
 // How many of a player's faces remained, on either side of a wipe.
 pub data Help { before: Size, after: Size }
@@ -165,6 +172,19 @@ pub fn Round.withdraw(edit self, seat: Seat) {
   claim @phase is not :won(_) or @phase == old @phase
 
   if not @is_over() and @is_playing(seat) { @put_out(seat, :left) }
+}
+
+// Passes the turn on. A player who keeps missing turns is put out, so a deserted round ends.
+pub fn Round.miss_turn(edit self, seat: Seat) {
+  require @phase == :turn(seat)
+  claim @phase is not :won(_)
+
+  @players[seat].missed_turns += 1
+  if @players[seat].missed_turns < max_missed_turns {
+    @phase = next_turn(@players, seat)
+  } else {
+    @put_out(seat, :too_slow)
+  }
 }
 
 fn Round.check_playing(self, seat: Seat) fails Refusal {
