@@ -17,7 +17,8 @@ pub fn board(game: Round, seat: Seat?) -> Text {
   var text = picture.arrange(view.remaining.map(face_panel) + [wall_panel])
   if not view.crossed_off.is_empty() {
     reasons = view.crossed_off.map(face => why_crossed_off(game.wall, face))
-    text.add("Crossed off: {reasons.join(", ")}.\n")
+    lines = reasons.chunks(4).map(line => line.join(", "))
+    text.add("Crossed off: {lines.join(",\n             ")}.\n")
   }
 
   text

@@ -1,11 +1,14 @@
 #!/usr/bin/env python3
-"""Fills many rooms of the built server over real sockets."""
+"""Plays the built server over real sockets: many full rooms at once, each with the longest round
+that there can be, and then many rounds on one connection."""
 import os
 import socket
 import subprocess
+from concurrent.futures import ThreadPoolExecutor
 
 PORT = int(os.environ["PORT"])
 ROOMS, SEATS = 30, 6
+PROMPTS = ("Your turn.", "Waiting for", "Type start")
 
 
 class Player:
@@ -14,7 +17,7 @@ class Player:
         self.socket = socket.create_connection(("127.0.0.1", PORT), timeout=30)
         self.lines = self.socket.makefile(encoding="utf-8")
         self.send(f"join {name} {room}")
-        self.read_through("Welcome")
+        self.read_through(*PROMPTS)
 
     def send(self, line):
         self.socket.sendall(line.encode() + b"\n")
@@ -33,16 +36,65 @@ class Player:
         self.socket.close()
 
 
+def drawings(lines):
+    """Maps the title of each picture to its ten rows."""
+    return {
+        lines[at - 1][left : left + 21].strip(): [
+            row[left : left + 21].ljust(21) for row in lines[at + 1 : at + 11]
+        ]
+        for at, line in enumerate(lines)
+        for left in (3, 30, 57)
+        if line[left:].startswith(" A  B  C")
+    }
+
+
+def play_longest_round(players):
+    players[0].send("start")
+    dealt = [drawings(player.read_through(*PROMPTS)) for player in players]
+    assert all(len(pictures) == 9 for pictures in dealt)
+
+    for spot in range(70):
+        players[spot % SEATS].send(f"wipe {'ABCDEFG'[spot % 7]}{spot // 7 + 1}")
+        screens = [player.read_through(*PROMPTS) for player in players]
+        assert all(len(line) <= 80 for screen in screens for line in screen), screens
+
+    # The bare wall is one face, which is on every list and is the only one left.
+    wall = drawings(screens[0])["THE WALL"]
+    [name] = [title for title, rows in dealt[0].items() if rows == wall]
+    for pictures, screen in zip(dealt, screens):
+        assert list(pictures.values()).count(wall) == 1
+        assert drawings(screen) == {name: wall, "THE WALL": wall}
+
+    players[-1].send(f"name {name}")
+    for player in players:
+        ending = player.read_through(*PROMPTS)
+        assert f"{players[-1].name} named {name}, and wins!" in ending
+        assert sum(line.count("x") for line in ending if line.endswith(" left")) == 7 * SEATS
+
+
+def play_many_rounds(player):
+    for _ in range(3000):
+        player.send("start")
+        player.send("name " + next(iter(drawings(player.read_through(*PROMPTS)))))
+        assert "REVIEW" in player.read_through("Type start")
+
+
 command = [os.environ["PROGRAM"], "--listen", f"127.0.0.1:{PORT}"]
 server = subprocess.Popen(command, stdout=subprocess.PIPE)
 try:
     assert server.stdout.readline().startswith(b"listening")
     rooms = [[Player(f"p{seat}", f"r{room}") for seat in range(SEATS)] for room in range(ROOMS)]
+    with ThreadPoolExecutor(ROOMS) as pool:
+        list(pool.map(play_longest_round, rooms))
     for players in rooms:
-        players[0].read_through("p5 joined.")
         for player in players:
             player.close()
+
+    loner = Player("loner", "attic")
+    play_many_rounds(loner)
     server.terminate()
+    loner.read_through("The server is shutting down.")
+    loner.close()
     assert server.wait(10) == 0
 finally:
     server.kill()
