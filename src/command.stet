@@ -23,9 +23,9 @@ pub const help = """
   Find the tiles where your faces differ, and wipe those. Everyone sees what you
   uncover, and any face that doesn't match is crossed off.
 
-  Grout is ░ 1, ▒ 2, ▓ 3 or █ 4 layers deep, and the sponge holds {sponge_size}. It clogs at
-  the first tile that doesn't fit, and smears a layer onto that tile and the rest
-  of its path. Clean tiles are free to cross.
+  A tile such as ▒2▒ is under two layers of grout. The sponge holds {sponge_size} layers.
+  It clogs at the first tile that doesn't fit, and smears a layer onto that tile
+  and the rest of its path, in your rivals' way. Clean tiles are free to cross.
 
     join NAME [ROOM]  take a seat, in the room "main" unless you give another
     start             deal a round to everyone in your room

@@ -81,7 +81,8 @@ test "each player is dealt eight faces of their own, and a wall that's all grout
 
     screen = send("bob", "look\n")
     expect faces(screen) == shortlists[1]
-    expect drawings(screen)[8].rows.join("").char_list().all(c => c is '░' | '▒' | '▓')
+    wall = drawings(screen)[8]
+    for spot in 0..70 { expect wall.tile(spot) is "░1░" | "▒2▒" | "▓3▓" }
     expect screen.ends_with("Waiting for ann to wipe. You have 8 faces left.\n")
     for face in shortlists[0] {
       expect screen.words().has(face.title) == (face == true_face(shortlists))

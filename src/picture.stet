@@ -15,13 +15,14 @@ pub fn of_portrait(title: Str, portrait: Portrait) -> Panel {
 
 pub fn of_wall(wall: Wall) -> Panel { panel("THE WALL", spot => wall_tile(wall, spot)) }
 
+// The digit marks where each tile is, and saves a player from telling the shades apart.
 fn wall_tile(wall: Wall, spot: Spot) -> Text {
   match wall.grout[spot] {
     0 => (wall.shown[spot] else panic("a clean tile has been shown")).utf8_lossy()
-    1 => "░░░"
-    2 => "▒▒▒"
-    3 => "▓▓▓"
-    4 => "███"
+    1 => "░1░"
+    2 => "▒2▒"
+    3 => "▓3▓"
+    4 => "█4█"
   }
 }
 

@@ -27,6 +27,6 @@ test "the wall shows a clean tile, and the depth of the grout on any other" (see
   mosaic.wipe(Path([5]), hidden)
   mosaic.wipe(Path([0, 1, 2, 3, 4, 5]), hidden)
 
-  shades = mosaic.grout[..columns].map(depth => ["abc", "░░░", "▒▒▒", "▓▓▓", "███"][depth])
+  shades = mosaic.grout[..columns].map(depth => ["abc", "░1░", "▒2▒", "▓3▓", "█4█"][depth])
   expect arrange([of_wall(mosaic)]).lines()[3] == " 1 {shades.join("")}"
 }

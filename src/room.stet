@@ -135,9 +135,7 @@ fn Room.deal(edit self, now: MonotonicTime, seed: u64) -> List<Message> {
   @latest = Round.deal(edit rng, names)
   @rounds_dealt += 1
   @turn_began = now
-  @show_boards(
-    "Round {@rounds_dealt}. The order is {names.join(", ")}. A turn lasts {@turn_time}.\n"
-  )
+  @show_boards(screen.opening(@rounds_dealt, names, @turn_time))
 }
 
 fn Room.look(self, seat: Seat?) -> Text {

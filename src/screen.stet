@@ -31,6 +31,14 @@ fn why_crossed_off(mosaic: Wall, face: Face) -> Text {
   "{face.name} by {grid.spot_name(spot)}"
 }
 
+pub fn opening(number: Int, order: [Text], turn_time: Duration) -> Text {
+  """
+    Round {number}. The order is {order.join(", ")}. A turn lasts {turn_time}.
+    Wipe where your faces differ, as in wipe C4 C5 D5. To guess, type name FACE.
+
+    """
+}
+
 // One line on what happens next.
 pub fn prompt(game: Round, seat: Seat?) -> Text {
   :turn(wiper) = game.phase else return "Type start for another round.\n"
