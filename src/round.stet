@@ -49,6 +49,7 @@ pub type Round {
 
 pub fn Round.deal(edit rng: Rng, names: [Text]) -> Round {
   require 1 <= names.size <= gallery.max_players
+  claim result.phase == :turn(0) and result.wall.shown.all(tile => tile is none)
 
   faces = Gallery.invent(edit rng, names.size)
   players = List.filled_by(names.size, seat => Player {
@@ -143,6 +144,7 @@ fn shows_new_tile(mosaic: Wall, path: Path) -> Bool {
 pub fn Round.name_face(edit self, seat: Seat, name: Str) fails Refusal {
   require seat < @players.size
   claim if fails { identical(self, old self) }
+  claim identical(@wall, old @wall)
   claim if old @phase is :turn(_) and old @players[seat].standing is :playing {
     (@phase == :won(seat)) == (find_face(old @players[seat].shortlist, name) == old @truth)
   } else {
@@ -170,6 +172,7 @@ fn find_face(shortlist: [Face], name: Str) -> Face? {
 pub fn Round.withdraw(edit self, seat: Seat) {
   require seat < @players.size
   claim @phase is not :won(_) or @phase == old @phase
+  claim identical(@wall, old @wall)
 
   if not @is_over() and @is_playing(seat) { @put_out(seat, :left) }
 }
@@ -178,6 +181,7 @@ pub fn Round.withdraw(edit self, seat: Seat) {
 pub fn Round.miss_turn(edit self, seat: Seat) {
   require @phase == :turn(seat)
   claim @phase is not :won(_)
+  claim identical(@wall, old @wall)
 
   @players[seat].missed_turns += 1
   if @players[seat].missed_turns < max_missed_turns {
