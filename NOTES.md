@@ -15,3 +15,18 @@
 5. I win if I'm the first to name the true face, and in no other way.
 6. Nobody wipes out of turn, and a refused move changes nothing.
 7. The review counts exactly the faces that each wipe crossed off for each player.
+
+## Other rules that a player would notice
+
+- A name of a player or a room is 1 to 12 letters or digits, and is shown in lower case. Case never matters in a command.
+- Anyone in a room may start a round. Whoever joins during one watches the wall, and is dealt into the next.
+- The first wipe moves along by one player each round.
+- Grout starts 1 to 3 layers deep, and a smear never takes it past 4, so a fresh sponge can uncover any tile.
+- A wipe can't go over a tile twice, and has to uncover one that hasn't been shown yet. So a round has at most 70 wipes.
+- Naming a face that's crossed off, or isn't on your list, is refused and costs nothing.
+- A wrong name crosses nothing off. Rivals hear that it was wrong, but not which face it was until the review.
+- A turn that runs out passes on. A player who misses two in one round is out, as is one who disconnects.
+- The last player in still has to name the face. If nobody is left, the face is revealed and nobody wins.
+- The review counts no help for a player who was already out. It can be read again until the next round is dealt.
+- Wins, including those in practice, are counted for as long as the player stays connected.
+- A refusal begins with `!`, and leaves the connection open. A line of over 256 bytes closes it, and so does 30 minutes of silence, or falling 128 KB behind in reading.
