@@ -198,6 +198,48 @@ test "a refused move is private, and a long wipe clogs" with scenarios {
   })
 }
 
+// The layers of grout on a tile of the wall, as a player reads them.
+fn Drawing.depth(self, spot: Int) -> Int {
+  ["░1░", "▒2▒", "▓3▓", "█4█"].find(@tile(spot)).map(at => at + 1) else 0
+}
+
+fn wall_on(screen: Str) -> Drawing {
+  drawings(screen).last_where(it => it.title == "THE WALL") else panic("no wall was drawn")
+}
+
+test "the wall, the news and the review agree on what each long wipe uncovered and smeared"
+    with scenarios {
+  with_server(() => {
+    players: List<Str> = ["ann", "bob"]
+    seat(players)
+    truth = true_face(start(players))
+    var wall = wall_on(send("ann", "look\n")), strokes = List<Text>()
+    for row in 0..10 {
+      (wiper, rival) = (players[row % 2], players[1 - row % 2])
+      path = List.filled_by(6, at => row * 7 + at)
+      reach = path.count(spot => path.filter(it => it <= spot).sum(it => wall.depth(it)) <= 4)
+      names = path.map(spot_name)
+      stroke =
+        "{wiper} uncovered {names[..reach].join(" ")} and smeared {names[reach..].join(" ")}.\n"
+      strokes.push("{row + 1}. {stroke}")
+
+      screen = send(wiper, "wipe {names.join(" ")}\n")
+      expect screen.contains(stroke) and receive(rival).contains(stroke)
+      before = replace(edit wall, wall_on(screen))
+      for spot in 0..70 {
+        if path[..reach].has(spot) {
+          expect wall.tile(spot) == truth.tile(spot)
+        } else {
+          expect wall.depth(spot) == before.depth(spot) + Int(path.has(spot))
+        }
+      }
+    }
+
+    review = send("ann", "name {truth.title}\n")
+    for stroke in strokes { expect review.contains(stroke) }
+  })
+}
+
 test "a wrong name is kept from rivals, and the face is revealed when all are out" with scenarios {
   with_server(() => {
     seat(["ann", "bob"])

@@ -2,7 +2,8 @@
 // the program gets a player's own View, and the Ending once the round is over.
 import random { Rng }
 import ./gallery { Face, Gallery, is_fair }
-import ./wall { Path, Wall, agrees }
+import ./grid { tile_count }
+import ./wall { Path, Wall, agrees, is_wiped }
 
 const max_missed_turns = 2
 
@@ -43,6 +44,14 @@ pub type Round {
 }
   claim every player in @players { is_fair(player.shortlist, @truth) }
   claim agrees(@wall, @truth.portrait)
+
+  // The review calls a tile uncovered exactly if it has been shown.
+  claim every wipe in @wipes {
+    wipe.seat < @players.size and wipe.reach <= wipe.path.spots.size
+  }
+  claim every spot in 0..tile_count {
+    (@wall.shown[spot] is not none) == @wipes.any(wipe => wipe.path.spots[..wipe.reach].has(spot))
+  }
 
   // The round never waits for a player who is out of it.
   claim if @phase is :turn(seat) { seat < @players.size and @players[seat].standing is :playing }
@@ -99,10 +108,14 @@ pub fn Round.wipe(edit self, seat: Seat, path: Path) fails Refusal {
   claim succeeds == (old @phase == :turn(seat) and shows_new_tile(old @wall, path))
   claim if fails { identical(self, old self) }
   claim @phase is not :won(_) or @phase == old @phase
+  claim if succeeds { is_wiped(old @wall, @wall, path, @truth.portrait) }
   claim if succeeds {
-    @wipes.size == old @wipes.size + 1
-      and @wipes[..@wipes.size - 1] == old @wipes
-      and records_help(@wipes[@wipes.size - 1], @players, old @wall, @wall)
+    @wipes.last() is some(record)
+      and @wipes == old @wipes + [record]
+      and record.seat == seat
+      and record.path == path
+      and record.reach == (old @wall).reach(path)
+      and records_help(record, @players, old @wall, @wall)
   }
 
   @check_playing(seat)

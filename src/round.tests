@@ -85,7 +85,19 @@ data Model {
   misses: List<Int> = [0, 0, 0],
   turn: Int = 0,
   winner: Int? = none,
-  crossed_off: List<List<Int>> = [],  // by each wipe, for each player who was in
+  wipes: List<ModelWipe> = [],
+}
+
+// `crossed_off` has a count for each player who was in.
+data ModelWipe { seat: Int, uncovered: List<Spot>, smeared: List<Spot>, crossed_off: List<Int> }
+
+fn as_told(wipe: Wipe) -> ModelWipe {
+  ModelWipe {
+    seat: wipe.seat,
+    uncovered: wipe.path.spots[..wipe.reach],
+    smeared: wipe.path.spots[wipe.reach..],
+    crossed_off: wipe.help.filter_map(it => it.map(help => help.before - help.after)),
+  }
 }
 
 fn Model.is_over(self) -> Bool { @winner is not none or not @in_round.has(true) }
@@ -115,7 +127,13 @@ fn Model.wipe(edit self, seat: Int, spots: [Spot]) -> Bool {
 
   if next.shown == @shown { return false }
   still_in = [0, 1, 2].filter(each => @in_round[each])
-  next.crossed_off.push(still_in.map(each => @remaining(each).size - next.remaining(each).size))
+  next.wipes.push(ModelWipe {
+    seat,
+    uncovered: spots.filter(spot => next.grout[spot] == 0),
+    smeared: spots.filter(spot => next.grout[spot] > 0),
+    crossed_off: still_in.map(each => @remaining(each).size - next.remaining(each).size),
+  })
+
   next.pass_turn()
   self = next
   true
@@ -189,8 +207,7 @@ test "a round agrees with a plain model" (
     }
 
     for seat in 0..3 { expect round.view(seat).remaining == model.remaining(seat) }
-    helped = round.wipes.map(wipe => wipe.help.filter_map(it => it.map(h => h.before - h.after)))
-    expect helped == model.crossed_off
+    expect round.wipes.map(as_told) == model.wipes
     match round.phase {
       :turn(seat) => expect not model.is_over() and seat == model.turn
       :won(seat) => expect model.winner == seat

@@ -59,15 +59,7 @@ pub fn Wall.reach(self, path: Path) -> Size {
 
 // Uncovers the path up to where the sponge clogs, and adds a layer to the rest of it.
 pub fn Wall.wipe(edit self, path: Path, hidden: Portrait) {
-  claim every spot in 0..tile_count {
-    if path.spots[..(old self).reach(path)].has(spot) {
-      @grout[spot] == 0 and @shown[spot] == hidden[spot]
-    } else if path.spots.has(spot) {
-      @grout[spot] == min(old @grout[spot] + 1, 4) and @shown[spot] == old @shown[spot]
-    } else {
-      @grout[spot] == old @grout[spot] and @shown[spot] == old @shown[spot]
-    }
-  }
+  claim is_wiped(old self, self, path, hidden)
 
   reach = @reach(path)
   for at, spot in path.spots {
@@ -76,6 +68,20 @@ pub fn Wall.wipe(edit self, path: Path, hidden: Portrait) {
       @grout[spot] = 0
     } else {
       @grout[spot] = min(@grout[spot] + 1, sponge_size)
+    }
+  }
+}
+
+// The sponge's rule.
+pub spec fn is_wiped(before: Wall, after: Wall, path: Path, hidden: Portrait) -> Bool {
+  every spot in 0..tile_count {
+    if path.spots[..before.reach(path)].has(spot) {
+      after.grout[spot] == 0 and after.shown[spot] == hidden[spot]
+    } else if path.spots.has(spot) {
+      after.grout[spot] == min(before.grout[spot] + 1, 4)
+        and after.shown[spot] == before.shown[spot]
+    } else {
+      after.grout[spot] == before.grout[spot] and after.shown[spot] == before.shown[spot]
     }
   }
 }
