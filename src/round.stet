@@ -56,9 +56,38 @@ pub type Round {
   // The round never waits for a player who is out of it.
   claim if @phase is :turn(seat) { seat < @players.size and @players[seat].standing is :playing }
 
+  // The true face, the players and their shortlists stay as they were dealt.
+  claim every method { is_same_deal(old self, self) }
+
+  // Only a wipe changes the wall or what the review tells of it.
+  claim every method except [wipe] { identical(@wall, old @wall) and @wipes == old @wipes }
+
+  // A result is final, and a player who is out stays out.
+  claim every pub method {
+    if old @phase is not :turn(_) { identical(self, old self) }
+  }
+  claim every pub method {
+    every seat, player in old @players {
+      if player.standing is not :playing { @players[seat] == player }
+    }
+  }
+
+  // There's no way to win but by naming the face.
+  claim every method except [name_face] { @phase is not :won(_) or @phase == old @phase }
+
+spec fn is_same_deal(a: Round, b: Round) -> Bool {
+  a.truth == b.truth and a.players.size == b.players.size and every seat, player in a.players {
+    player.name == b.players[seat].name and player.shortlist == b.players[seat].shortlist
+  }
+}
+
 pub fn Round.deal(edit rng: Rng, names: [Text]) -> Round {
   require 1 <= names.size <= gallery.max_players
   claim result.phase == :turn(0) and result.wall.shown.all(tile => tile is none)
+  claim result.wipes == [] and result.players.size == names.size
+  claim every seat, player in result.players {
+    player.name == names[seat] and player.standing is :playing and player.missed_turns == 0
+  }
 
   faces = Gallery.invent(edit rng, names.size)
   players = List.filled_by(names.size, seat => Player {
@@ -98,6 +127,9 @@ pub data Ending { truth: Face, players: List<Player>, wipes: List<Wipe> }
 
 pub fn Round.ending(self) -> Ending? {
   claim (result is none) == (@phase is :turn(_))
+  claim if result is some(ending) {
+    ending.truth == @truth and ending.players == @players and ending.wipes == @wipes
+  }
 
   if @is_over() { Ending { truth: @truth, players: @players, wipes: @wipes } } else { none }
 }
@@ -107,7 +139,7 @@ pub fn Round.wipe(edit self, seat: Seat, path: Path) fails Refusal {
   require seat < @players.size
   claim succeeds == (old @phase == :turn(seat) and shows_new_tile(old @wall, path))
   claim if fails { identical(self, old self) }
-  claim @phase is not :won(_) or @phase == old @phase
+  claim @players == old @players
   claim if succeeds { is_wiped(old @wall, @wall, path, @truth.portrait) }
   claim if succeeds {
     @wipes.last() is some(record)
@@ -157,7 +189,6 @@ fn shows_new_tile(mosaic: Wall, path: Path) -> Bool {
 pub fn Round.name_face(edit self, seat: Seat, name: Str) fails Refusal {
   require seat < @players.size
   claim if fails { identical(self, old self) }
-  claim identical(@wall, old @wall)
   claim if old @phase is :turn(_) and old @players[seat].standing is :playing {
     (@phase == :won(seat)) == (find_face(old @players[seat].shortlist, name) == old @truth)
   } else {
@@ -184,8 +215,6 @@ fn find_face(shortlist: [Face], name: Str) -> Face? {
 
 pub fn Round.withdraw(edit self, seat: Seat) {
   require seat < @players.size
-  claim @phase is not :won(_) or @phase == old @phase
-  claim identical(@wall, old @wall)
 
   if not @is_over() and @is_playing(seat) { @put_out(seat, :left) }
 }
@@ -193,8 +222,6 @@ pub fn Round.withdraw(edit self, seat: Seat) {
 // Passes the turn on. A player who keeps missing turns is put out, so a deserted round ends.
 pub fn Round.miss_turn(edit self, seat: Seat) {
   require @phase == :turn(seat)
-  claim @phase is not :won(_)
-  claim identical(@wall, old @wall)
 
   @players[seat].missed_turns += 1
   if @players[seat].missed_turns < max_missed_turns {
