@@ -17,10 +17,16 @@ const names: List<Text> = [
   "Sol", "Suki", "Tam", "Teo", "Una", "Uri", "Val", "Wren", "Xan", "Yara", "Zed", "Zoe",
 ]
 
+// The build works this out, so that proofs can rely on it.
+const are_names_distinct: Bool =
+  names.all(name => names.count(other => other.lower_ascii() == name.lower_ascii()) == 1)
+
 pub data Face { name: Text, portrait: Portrait }
 
 pub type Gallery { pub readonly truth: Face, pub readonly shortlists: List<List<Face>> }
-  claim every shortlist in @shortlists { is_fair(shortlist, @truth) }
+  claim every shortlist in @shortlists {
+    is_fair(shortlist, @truth) and has_distinct_names(shortlist)
+  }
 
 // The true face is there exactly once, and no face has all the same tiles as another.
 pub spec fn is_fair(shortlist: [Face], truth: Face) -> Bool {
@@ -29,10 +35,28 @@ pub spec fn is_fair(shortlist: [Face], truth: Face) -> Bool {
   }
 }
 
+// A name picks out one face, whatever case it's typed in.
+pub spec fn has_distinct_names(shortlist: [Face]) -> Bool {
+  every face in shortlist, other in shortlist {
+    if face.name.lower_ascii() == other.name.lower_ascii() { face == other }
+  }
+}
+
+spec fn are_distinct(pool: [Text]) -> Bool {
+  every name in pool {
+    pool.count(other => other.lower_ascii() == name.lower_ascii()) == 1
+  }
+}
+
+spec fn is_taken(name: Str, unused_names: [Text]) -> Bool {
+  every other in unused_names { other.lower_ascii() != name.lower_ascii() }
+}
+
 pub fn Gallery.invent(edit rng: Rng, players: Int) -> Gallery {
   require 1 <= players <= max_players
   claim result.shortlists.size == players
 
+  prove are_names_distinct
   var unused_names = copy names
   rng.shuffle(edit unused_names)
   sketch = Sketch.invent(edit rng)
@@ -40,6 +64,8 @@ pub fn Gallery.invent(edit rng: Rng, players: Int) -> Gallery {
 
   var shortlists = List<List<Face>>()
   for _ in 0..players {
+    invariant are_distinct(unused_names) and is_taken(truth.name, unused_names)
+
     shortlists.push(invent_shortlist(edit rng, edit unused_names, sketch, truth))
   }
 
@@ -55,11 +81,20 @@ fn invent_shortlist(
   true_sketch: Sketch,
   truth: Face,
 ) -> List<Face> {
+  proved require are_distinct(unused_names) and is_taken(truth.name, unused_names)
+  claim are_distinct(unused_names) and is_taken(truth.name, unused_names)
   claim is_fair(result, truth)
+  claim has_distinct_names(result)
 
   alterations = true_sketch.pick_alterations(edit rng, features_in_doubt)
   var faces: List<Face> = [truth]
   while faces.size < shortlist_size {
+    invariant are_distinct(unused_names) and faces.has(truth)
+    invariant every face in faces { is_taken(face.name, unused_names) }
+    invariant has_distinct_names(faces)
+    invariant faces.size <= shortlist_size
+    invariant every face in faces { faces.count(other => other.portrait == face.portrait) == 1 }
+
     var sketch = copy true_sketch
     for alteration in alterations {
       if rng.below(2) == 0 { sketch.alter(alteration) }
@@ -77,5 +112,9 @@ fn invent_shortlist(
 }
 
 fn take_name(edit unused_names: List<Text>) -> Text {
+  proved require are_distinct(unused_names)
+  claim old unused_names == unused_names + [result]
+  claim are_distinct(unused_names) and is_taken(result, unused_names)
+
   unused_names.pop() else panic("there's a name for each face of a full gallery")
 }

@@ -1,3 +1,5 @@
+import ./command
+
 fn distance(a: Face, b: Face) -> Int {
   List.filled_by(grid.tile_count, spot => a.portrait[spot] != b.portrait[spot]).count(it => it)
 }
@@ -16,6 +18,12 @@ test "a full gallery has fair shortlists of similar faces, and no two are alike"
     for earlier in gallery.shortlists[..at] {
       expect shortlist.any(face => earlier.all(other => distance(face, other) > 0))
     }
+  }
+}
+
+test "every face's name can be typed" {
+  for name in names {
+    expect command.parse("name {name}") == :act(:name_face(name.lower_ascii()))
   }
 }
 

@@ -1,7 +1,7 @@
 // The rules of one round. The true face and the shortlists are private to this module: the rest of
 // the program gets a player's own View, and the Ending once the round is over.
 import random { Rng }
-import ./gallery { Face, Gallery, is_fair }
+import ./gallery { Face, Gallery, has_distinct_names, is_fair }
 import ./grid { tile_count }
 import ./wall { Path, Wall, agrees, is_wiped }
 
@@ -43,6 +43,7 @@ pub type Round {
   pub readonly phase: Phase = :turn(0),
 }
   claim every player in @players { is_fair(player.shortlist, @truth) }
+  claim every player in @players { has_distinct_names(player.shortlist) }
   claim agrees(@wall, @truth.portrait)
 
   // The review calls a tile uncovered exactly if it has been shown.
@@ -190,7 +191,7 @@ pub fn Round.name_face(edit self, seat: Seat, name: Str) fails Refusal {
   require seat < @players.size
   claim if fails { identical(self, old self) }
   claim if old @phase is :turn(_) and old @players[seat].standing is :playing {
-    (@phase == :won(seat)) == (find_face(old @players[seat].shortlist, name) == old @truth)
+    (@phase == :won(seat)) == (name.lower_ascii() == @truth.name.lower_ascii())
   } else {
     fails
   }
