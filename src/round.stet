@@ -138,9 +138,12 @@ pub fn Round.ending(self) -> Ending? {
 // A wipe has to show a new tile, so nobody can stall a round for ever.
 pub fn Round.wipe(edit self, seat: Seat, path: Path) fails Refusal {
   require seat < @players.size
-  claim succeeds == (old @phase == :turn(seat) and shows_new_tile(old @wall, path))
+  claim succeeds
+    == (old @phase == :turn(seat)
+      and any at in 0..(old @wall).reach(path) { (old @wall).shown[path.spots[at]] is none })
   claim if fails { identical(self, old self) }
   claim @players == old @players
+  claim if succeeds { passes_turn(@players, seat, @phase) }
   claim if succeeds { is_wiped(old @wall, @wall, path, @truth.portrait) }
   claim if succeeds {
     @wipes.last() is some(record)
@@ -198,6 +201,20 @@ pub fn Round.name_face(edit self, seat: Seat, name: Str) fails Refusal {
 
   claim if @phase is :won(winner) { winner == seat or @phase == old @phase }
 
+  // Only a face that remains on the player's own list can be named.
+  claim succeeds
+    == (old @phase is :turn(_)
+      and old @players[seat].standing is :playing
+      and @players[seat].shortlist.any(
+        face => face.name.lower_ascii() == name.lower_ascii() and agrees(@wall, face.portrait)
+      ))
+  claim if @phase == :won(seat) { @players == old @players }
+  claim if succeeds and @phase != :won(seat) {
+    @players[seat].standing is :named_wrong(face)
+      and face.lower_ascii() == name.lower_ascii()
+      and puts_out(old self, self, seat)
+  }
+
   @check_playing(seat)
   face = find_face(@players[seat].shortlist, name) else fail Refusal.not_on_list
   if @wall.contradiction(face.portrait) is not none { fail Refusal.crossed_off }
@@ -216,6 +233,11 @@ fn find_face(shortlist: [Face], name: Str) -> Face? {
 
 pub fn Round.withdraw(edit self, seat: Seat) {
   require seat < @players.size
+  claim if old @phase is :turn(_) and old @players[seat].standing is :playing {
+    @players[seat].standing is :left and puts_out(old self, self, seat)
+  } else {
+    identical(self, old self)
+  }
 
   if not @is_over() and @is_playing(seat) { @put_out(seat, :left) }
 }
@@ -223,6 +245,11 @@ pub fn Round.withdraw(edit self, seat: Seat) {
 // Passes the turn on. A player who keeps missing turns is put out, so a deserted round ends.
 pub fn Round.miss_turn(edit self, seat: Seat) {
   require @phase == :turn(seat)
+  claim @players[seat].missed_turns == old @players[seat].missed_turns + 1
+  claim @players[seat].standing
+    == if @players[seat].missed_turns < 2 { :playing } else { :too_slow }
+  claim @players == (old @players).with_item_at(seat, @players[seat])
+  claim passes_turn(@players, seat, @phase)
 
   @players[seat].missed_turns += 1
   if @players[seat].missed_turns < max_missed_turns {
@@ -244,10 +271,36 @@ fn Round.put_out(edit self, seat: Seat, take standing: Standing) {
 
 // Goes around to the next player who is still in, which may be the same one.
 fn next_turn(players: [Player], after: Seat) -> Phase {
+  require after < players.size
+  claim passes_turn(players, after, result)
+
   for step in 1..=players.size {
     seat = (after + step) % players.size
     if players[seat].standing is :playing { return :turn(seat) }
   }
 
   :abandoned
+}
+
+// No other player is affected, and the turn only moves if it was this one's.
+spec fn puts_out(before: Round, after: Round, seat: Int) -> Bool {
+  0 <= seat < before.players.size == after.players.size
+    and after.players == before.players.with_item_at(seat, after.players[seat])
+    and if before.phase is :turn(wiper) and wiper == seat {
+      passes_turn(after.players, seat, after.phase)
+    } else {
+      after.phase == before.phase
+    }
+}
+
+// Nobody who is still in is skipped, and the round is only abandoned when everyone is out.
+spec fn passes_turn(players: [Player], from: Int, phase: Phase) -> Bool {
+  match phase {
+    :turn(to) => every seat, player in players {
+      is_skipped = if from < to { from < seat < to } else { from < seat or seat < to }
+      if is_skipped { player.standing is not :playing }
+    }
+    :abandoned => every player in players { player.standing is not :playing }
+    :won(_) => false
+  }
 }
