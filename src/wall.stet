@@ -13,9 +13,19 @@ pub type PathError = wrong_length | has_gap | crosses_itself
 
 // Where a sponge is dragged: a few different spots, each beside the one before.
 pub type Path { pub readonly spots: List<Spot> }
-  claim every i in 0..@spots.size, j in 0..i { @spots[i] != @spots[j] }
+  claim is_path(@spots)
+
+spec fn is_path(spots: [Spot]) -> Bool {
+  1 <= spots.size <= 6
+    and every i in 0..spots.size, j in 0..i { spots[i] != spots[j] }
+    and every i in 1..spots.size {
+      (low, high) = (min(spots[i - 1], spots[i]), max(spots[i - 1], spots[i]))
+      high == low + 7 or (high == low + 1 and high % 7 != 0)
+    }
+}
 
 pub fn Path.new(spots: [Spot]) -> Path fails PathError {
+  claim succeeds == is_path(spots)
   claim if succeeds { result.spots == spots }
 
   if not (1 <= spots.size <= max_path_size) { fail PathError.wrong_length }
@@ -35,7 +45,7 @@ pub type Wall { pub readonly grout: [Depth; tile_count], pub readonly shown: [Ti
 
 // Covers each tile with one to three layers.
 pub fn Wall.plaster(edit rng: Rng) -> Wall {
-  claim every spot in 0..tile_count { result.shown[spot] is none }
+  claim every spot in 0..tile_count { result.shown[spot] is none and 1 <= result.grout[spot] <= 3 }
 
   var grout: [Depth; tile_count] = [1; tile_count]
   for spot in 0..tile_count { grout[spot] = rng.between(1, 3) }

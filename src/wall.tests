@@ -1,7 +1,10 @@
 const dots: Portrait = [['.'; grid.tile_width]; tile_count]
 
+// A clean tile has to have been shown, so only a wipe can make one.
+type Covered = Int where 1 <= it <= sponge_size
+
 // A wall whose top row has these depths, with one layer everywhere else.
-fn wall_with(top_row: [Depth]) -> Wall {
+fn wall_with(top_row: [Covered]) -> Wall {
   var grout: [Depth; tile_count] = [1; tile_count]
   for spot, depth in top_row { grout[spot] = depth }
   Wall { grout, shown: [none; tile_count] }
