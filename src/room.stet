@@ -26,12 +26,32 @@ pub type Room {
   turn_time: Duration,
   turn_began: MonotonicTime = MonotonicTime.distant_past(),
 }
+  claim @members.size <= 6
+  claim every i in 0..@members.size, j in 0..i {
+    @members[i].id != @members[j].id and @members[i].name != @members[j].name
+  }
+
+  // A member's seat is the one that was dealt to their name, so no two members share one.
+  claim every member in @members {
+    if member.seat is some(seat) { @latest is some(game) and game.is_seat_of(seat, member.name) }
+  }
 
 pub fn Room.new(name: Name, turn_time: Duration) -> Room { Room { name, turn_time } }
 
 pub fn Room.is_empty(self) -> Bool { @members.is_empty() }
 
 pub fn Room.join(edit self, id: ClientId, name: Name) -> List<Message> fails JoinRefusal {
+  require @members.all(member => member.id != id)
+  claim succeeds == (old @members.size < 6 and (old @members).all(member => member.name != name))
+  claim if fails { identical(self, old self) }
+
+  // A newcomer has no seat, even if they take the name of a player who left.
+  claim if succeeds {
+    @members == old @members + [Member { id, name, seat: none, wins: 0 }]
+  }
+
+  claim identical(@latest, old @latest)
+
   if @members.any(member => member.name == name) { fail JoinRefusal.name_taken }
   if @members.size >= max_players { fail JoinRefusal.room_full }
 
@@ -41,6 +61,9 @@ pub fn Room.join(edit self, id: ClientId, name: Name) -> List<Message> fails Joi
 }
 
 pub fn Room.leave(edit self, id: ClientId, now: MonotonicTime) -> List<Message> {
+  claim before Round.withdraw(_, seat) { (old self).sits_in(id, seat) }
+  claim @members == (old @members).filter(member => member.id != id)
+
   member = @members.remove(@position(id))
   news = "{member.name} left.\n"
   if member.seat is some(seat) and @is_in_round() {
@@ -60,6 +83,32 @@ pub fn Room.act(
   now: MonotonicTime,
   seed: u64,
 ) -> List<Message> {
+  // A member moves only for their own seat, and as they asked.
+  claim before Round.wipe(_, seat, path) { (old self).sits_in(id, seat) and action == :wipe(path) }
+  claim before Round.name_face(_, seat, name) {
+    (old self).sits_in(id, seat) and action is :name_face(typed) and typed == name
+  }
+
+  // A refusal changes nothing, not even the clock, and nobody else hears of it.
+  claim if refuse called {
+    identical(self, old self) and result is [only] and only.to == id
+  }
+
+  claim if action is :who | :look | :review { identical(self, old self) }
+
+  // Nobody can deal away a round that's under way.
+  claim if action is :start and (old self).is_in_round() { identical(self, old self) }
+
+  // A win is counted for the first to name the true face, and for nobody else.
+  claim @members.size == old @members.size and every at, member in old @members {
+    has_won = member.id == id
+      and action is :name_face(name)
+      and member.seat is some(seat)
+      and old @latest is some(game)
+      and game.would_win(seat, name)
+    @members[at].wins == member.wins + Int(has_won)
+  }
+
   member = @members[@position(id)]
   match action {
     :who => tell(id, @roll_call())
@@ -118,6 +167,10 @@ fn Room.seat_of(self, member: Member) -> Seat fails Refusal {
   member.seat else fail Refusal.out_of_round
 }
 
+spec fn Room.sits_in(self, id: ClientId, seat: Seat) -> Bool {
+  any member in @members { member.id == id and member.seat == seat }
+}
+
 fn Room.is_in_round(self) -> Bool { @latest is some(game) and not game.is_over() }
 
 fn Room.game(self) -> edit Round { @latest else panic("a round has been dealt") }
@@ -126,6 +179,20 @@ fn Room.game(self) -> edit Round { @latest else panic("a round has been dealt") 
 fn Room.deal(edit self, now: MonotonicTime, seed: u64) -> List<Message> {
   var names = List<Text>()
   for seat in 0..@members.size {
+    invariant names.size == seat and @members.size == old @members.size
+    invariant every at, member in @members {
+      member.id == (old @members)[at].id
+        and member.name == (old @members)[at].name
+        and member.wins == (old @members)[at].wins
+    }
+
+    invariant every at, member in @members {
+      own = (at - @rounds_dealt).floor_mod(@members.size)
+      if own < seat {
+        member.seat is some(given) and given == own and names[own] == member.name
+      }
+    }
+
     edit member = @members[(@rounds_dealt + seat) % @members.size]
     member.seat = seat
     names.push(member.name)

@@ -105,6 +105,19 @@ pub fn Round.is_playing(self, seat: Seat) -> Bool { @players[seat].standing is :
 
 pub fn Round.player_name(self, seat: Seat) -> Str { @players[seat].name }
 
+// Whether the player in this seat goes by this name.
+pub spec fn Round.is_seat_of(self, seat: Seat, name: Str) -> Bool {
+  seat < @players.size and @players[seat].name == name
+}
+
+// Whether the player in this seat would win by giving this name now.
+pub spec fn Round.would_win(self, seat: Seat, name: Str) -> Bool {
+  @phase is :turn(_)
+    and seat < @players.size
+    and @players[seat].standing is :playing
+    and name.lower_ascii() == @truth.name.lower_ascii()
+}
+
 // A player's shortlist, split by what the wall has shown.
 pub data View { remaining: List<Face>, crossed_off: List<Face> }
 
