@@ -1,8 +1,11 @@
 // The players who sit together, and what each of them is told. A method returns its messages, and
 // the hall delivers them.
+part privacy
+
 import random
 import ./command { Action, Name }
 import ./gallery { max_players }
+import ./grid
 import ./review
 import ./round { Refusal, Round, Seat }
 import ./screen
@@ -96,7 +99,8 @@ pub fn Room.act(
 
   claim if action is :who | :look | :review { identical(self, old self) }
 
-  // Nobody can deal away a round that's under way.
+  // Anyone can start a round, but nobody can deal away one that's under way.
+  claim if action is :start { @is_in_round() }
   claim if action is :start and (old self).is_in_round() { identical(self, old self) }
 
   // A win is counted for the first to name the true face, and for nobody else.
@@ -171,38 +175,46 @@ spec fn Room.sits_in(self, id: ClientId, seat: Seat) -> Bool {
   any member in @members { member.id == id and member.seat == seat }
 }
 
-fn Room.is_in_round(self) -> Bool { @latest is some(game) and not game.is_over() }
+fn Room.is_in_round(self) -> Bool {
+  claim result == (@latest is some(game) and game.phase is :turn(_))
+
+  @latest is some(game) and not game.is_over()
+}
 
 fn Room.game(self) -> edit Round { @latest else panic("a round has been dealt") }
 
-// The first wipe is an advantage, so it moves along by one member each round.
 fn Room.deal(edit self, now: MonotonicTime, seed: u64) -> List<Message> {
-  var names = List<Text>()
-  for seat in 0..@members.size {
-    invariant names.size == seat and @members.size == old @members.size
-    invariant every at, member in @members {
-      member.id == (old @members)[at].id
-        and member.name == (old @members)[at].name
-        and member.wins == (old @members)[at].wins
-    }
-
-    invariant every at, member in @members {
-      own = (at - @rounds_dealt).floor_mod(@members.size)
-      if own < seat {
-        member.seat is some(given) and given == own and names[own] == member.name
-      }
-    }
-
-    edit member = @members[(@rounds_dealt + seat) % @members.size]
-    member.seat = seat
-    names.push(member.name)
-  }
-
+  names = assign_seats(edit @members, @rounds_dealt)
   var rng = random.new(seed)
   @latest = Round.deal(edit rng, names)
   @rounds_dealt += 1
   @turn_began = now
   @show_boards(screen.opening(@rounds_dealt, names, @turn_time))
+}
+
+// Returns the names in the order of their seats. The first wipe is an advantage, so it moves along
+// by one member each round.
+fn assign_seats(edit members: List<Member>, rounds_dealt: Int) -> List<Text> {
+  var names = List<Text>()
+  for seat in 0..members.size {
+    invariant names.size == seat and members.size == old members.size
+    invariant every at, member in members {
+      member == Member { ..(old members)[at], seat: member.seat }
+    }
+
+    invariant every at, member in members {
+      own = (at - rounds_dealt).floor_mod(members.size)
+      if own < seat {
+        member.seat is some(given) and given == own and names[own] == member.name
+      }
+    }
+
+    edit member = members[(rounds_dealt + seat) % members.size]
+    member.seat = seat
+    names.push(member.name)
+  }
+
+  names
 }
 
 fn Room.look(self, seat: Seat?) -> Text {

@@ -110,6 +110,16 @@ pub spec fn Round.is_seat_of(self, seat: Seat, name: Str) -> Bool {
   seat < @players.size and @players[seat].name == name
 }
 
+// Only a face that remains on the player's own list can be named.
+pub spec fn Round.may_name(self, seat: Seat, name: Str) -> Bool {
+  @phase is :turn(_)
+    and seat < @players.size
+    and @players[seat].standing is :playing
+    and any face in @players[seat].shortlist {
+      face.name.lower_ascii() == name.lower_ascii() and agrees(@wall, face.portrait)
+    }
+}
+
 // Whether the player in this seat would win by giving this name now.
 pub spec fn Round.would_win(self, seat: Seat, name: Str) -> Bool {
   @phase is :turn(_)
@@ -117,6 +127,24 @@ pub spec fn Round.would_win(self, seat: Seat, name: Str) -> Bool {
     and @players[seat].standing is :playing
     and name.lower_ascii() == @truth.name.lower_ascii()
 }
+
+// All that someone in `seat`, or a watcher, may know of a round that's under way. Two such rounds
+// can differ in the true face, in every rival's shortlist, and in what the review will tell.
+pub spec fn Round.looks_like(self, other: Round, seat: Seat?) -> Bool {
+  identical(@wall, other.wall)
+    and @phase == other.phase
+    and @players.size == other.players.size
+    and every at, player in @players {
+      twin = other.players[at]
+      player.name == twin.name
+        and player.missed_turns == twin.missed_turns
+        and (player.standing is :playing) == (twin.standing is :playing)
+        and if seat == at { player.shortlist == twin.shortlist }
+    }
+}
+
+// Whether this round's true face has every tile that `mosaic` has shown.
+pub spec fn Round.could_show(self, mosaic: Wall) -> Bool { agrees(mosaic, @truth.portrait) }
 
 // A player's shortlist, split by what the wall has shown.
 pub data View { remaining: List<Face>, crossed_off: List<Face> }
@@ -214,13 +242,7 @@ pub fn Round.name_face(edit self, seat: Seat, name: Str) fails Refusal {
 
   claim if @phase is :won(winner) { winner == seat or @phase == old @phase }
 
-  // Only a face that remains on the player's own list can be named.
-  claim succeeds
-    == (old @phase is :turn(_)
-      and old @players[seat].standing is :playing
-      and @players[seat].shortlist.any(
-        face => face.name.lower_ascii() == name.lower_ascii() and agrees(@wall, face.portrait)
-      ))
+  claim succeeds == (old self).may_name(seat, name)
   claim if @phase == :won(seat) { @players == old @players }
   claim if succeeds and @phase != :won(seat) {
     @players[seat].standing is :named_wrong(face)

@@ -1,0 +1,241 @@
+// Proves that what a room tells someone during a round doesn't depend on the hidden tiles or on a
+// rival's shortlist. Each proof takes two rooms that may differ in those, and does the same in
+// both. The viewer is sent the same text, and the rooms still look alike, so the next proof applies
+// in turn. Nothing calls this code. A new method of Room that returns messages needs a proof here.
+part of room
+
+// Two rooms that `viewer` must not be able to tell apart.
+spec fn look_alike(a: Room, b: Room, viewer: ClientId) -> Bool {
+  identical(a, Room { ..b, latest: a.latest })
+    and a.latest is some(game)
+    and b.latest is some(twin)
+    and game.looks_like(twin, none)
+    and every member in a.members {
+      if member.id == viewer { game.looks_like(twin, member.seat) }
+    }
+}
+
+// The end of a round reveals the true face, but it has to come at the same time in both rooms.
+spec fn still_alike(
+  a: Room,
+  b: Room,
+  sent_a: [Message],
+  sent_b: [Message],
+  viewer: ClientId,
+) -> Bool {
+  look_alike(a, b, viewer) and if a.is_in_round() { read_alike(sent_a, sent_b, viewer) }
+}
+
+spec fn read_alike(a: [Message], b: [Message], viewer: ClientId) -> Bool {
+  a.size == b.size and every at, message in a {
+    message.to == b[at].to and if message.to == viewer { message.text == b[at].text }
+  }
+}
+
+pub fn joining_keeps_secrets(
+  edit a: Room,
+  edit b: Room,
+  viewer: ClientId,
+  id: ClientId,
+  name: Name,
+) -> ProofOnly<Bool> fails nothing {
+  proved require look_alike(a, b, viewer) and a.is_in_round()
+  claim result
+
+  (sent_a, refusal_a) = try_join(edit a, id, name)
+  (sent_b, refusal_b) = try_join(edit b, id, name)
+  proof_only(refusal_a == refusal_b and still_alike(a, b, sent_a, sent_b, viewer))
+}
+
+fn try_join(edit room: Room, id: ClientId, name: Name) -> (List<Message>, JoinRefusal?) {
+  (room.join(id, name) catch refusal { return ([], refusal) }, none)
+}
+
+pub fn leaving_keeps_secrets(
+  edit a: Room,
+  edit b: Room,
+  viewer: ClientId,
+  id: ClientId,
+  now: MonotonicTime,
+) -> ProofOnly<Bool> fails nothing {
+  proved require look_alike(a, b, viewer) and a.is_in_round()
+  claim result
+
+  (sent_a, sent_b) = (a.leave(id, now), b.leave(id, now))
+  proof_only(still_alike(a, b, sent_a, sent_b, viewer))
+}
+
+pub fn clock_keeps_secrets(
+  edit a: Room,
+  edit b: Room,
+  viewer: ClientId,
+  now: MonotonicTime,
+) -> ProofOnly<Bool> fails nothing {
+  proved require look_alike(a, b, viewer) and a.is_in_round()
+  claim result
+
+  (sent_a, sent_b) = (a.end_overdue_turn(now), b.end_overdue_turn(now))
+  proof_only(still_alike(a, b, sent_a, sent_b, viewer))
+}
+
+// Every command but the two below, including any that's added later.
+pub fn commands_keep_secrets(
+  edit a: Room,
+  edit b: Room,
+  viewer: ClientId,
+  id: ClientId,
+  action: Action,
+  now: MonotonicTime,
+  seed: u64,
+) -> ProofOnly<Bool> fails nothing {
+  proved require look_alike(a, b, viewer) and a.is_in_round()
+  proved require action is not (:wipe(_) | :name_face(_))
+  claim result
+
+  (sent_a, sent_b) = (a.act(id, action, now, seed), b.act(id, action, now, seed))
+  prove identical(a, old a) and identical(b, old b)
+  proof screens_match(a, b, viewer)
+  prove read_alike(sent_a, sent_b, viewer) by { cases action }
+  proof_only(still_alike(a, b, sent_a, sent_b, viewer))
+}
+
+pub fn wiping_keeps_secrets(
+  edit a: Room,
+  edit b: Room,
+  viewer: ClientId,
+  id: ClientId,
+  path: Path,
+  now: MonotonicTime,
+  seed: u64,
+) -> ProofOnly<Bool> fails nothing {
+  proved require look_alike(a, b, viewer) and a.is_in_round()
+  claim result
+
+  (sent_a, sent_b) = (a.act(id, :wipe(path), now, seed), b.act(id, :wipe(path), now, seed))
+  spec is_same_reveal =
+    a.latest is some(game) and b.latest is some(twin) and twin.could_show(game.wall)
+  prove if is_same_reveal and a.latest is some(game) and b.latest is some(twin) {
+    every spot in 0..grid.tile_count {
+      game.wall.grout[spot] == twin.wall.grout[spot]
+        and game.wall.shown[spot] == twin.wall.shown[spot]
+    }
+  }
+
+  prove if is_same_reveal and a.latest is some(game) and b.latest is some(twin) {
+    identical(game.wall, twin.wall)
+  }
+
+  prove if is_same_reveal { look_alike(a, b, viewer) and a.is_in_round() }
+  prove if is_same_reveal { sent_a.size == sent_b.size }
+  prove if is_same_reveal and identical(a, old a) { read_alike(sent_a, sent_b, viewer) }
+  prove if is_same_reveal { read_alike(sent_a, sent_b, viewer) } by { news_matches(a, b, viewer) }
+  proof_only(if is_same_reveal { still_alike(a, b, sent_a, sent_b, viewer) })
+}
+
+// The viewer learns whether a guess was right. They don't learn which face a rival named, or from a
+// refusal of their own whose list has that name.
+pub fn naming_keeps_secrets(
+  edit a: Room,
+  edit b: Room,
+  viewer: ClientId,
+  id: ClientId,
+  name_a: Text,
+  name_b: Text,
+  now: MonotonicTime,
+  seed: u64,
+) -> ProofOnly<Bool> fails nothing {
+  proved require look_alike(a, b, viewer) and a.is_in_round()
+  proved require if id == viewer {
+    name_a == name_b
+  } else {
+    a.may_name(id, name_a) == b.may_name(id, name_b)
+  }
+
+  proved require a.would_win(id, name_a) == b.would_win(id, name_b)
+  claim result
+
+  prove a.may_name(id, name_a) == b.may_name(id, name_b)
+  sent_a = a.act(id, :name_face(name_a), now, seed)
+  sent_b = b.act(id, :name_face(name_b), now, seed)
+  prove a.members == b.members
+  prove a.latest is some(game) and b.latest is some(twin) and game.phase == twin.phase
+  prove a.latest is some(game) and b.latest is some(twin) and game.looks_like(twin, none)
+  prove look_alike(a, b, viewer)
+  prove if a.is_in_round() and identical(a, old a) { read_alike(sent_a, sent_b, viewer) }
+  prove if a.is_in_round() { read_alike(sent_a, sent_b, viewer) } by { news_matches(a, b, viewer) }
+  proof_only(still_alike(a, b, sent_a, sent_b, viewer))
+}
+
+// Any two deals that give the viewer the same wall and shortlist are announced in the same way.
+pub fn dealing_keeps_secrets(
+  room: Room,
+  viewer: ClientId,
+  id: ClientId,
+  now: MonotonicTime,
+  seed_a: u64,
+  seed_b: u64,
+) -> ProofOnly<Bool> fails nothing {
+  proved require not room.is_in_round()
+  claim result
+
+  var a = copy room, b = copy room
+  (sent_a, sent_b) = (a.act(id, :start, now, seed_a), b.act(id, :start, now, seed_b))
+  prove if look_alike(a, b, viewer) { read_alike(sent_a, sent_b, viewer) } by {
+    news_matches(a, b, viewer)
+  }
+
+  proof_only(if look_alike(a, b, viewer) { read_alike(sent_a, sent_b, viewer) })
+}
+
+spec fn Room.may_name(self, id: ClientId, name: Str) -> Bool {
+  @latest is some(game) and any member in @members {
+    member.id == id and member.seat is some(seat) and game.may_name(seat, name)
+  }
+}
+
+spec fn Room.would_win(self, id: ClientId, name: Str) -> Bool {
+  @latest is some(game) and any member in @members {
+    member.id == id and member.seat is some(seat) and game.would_win(seat, name)
+  }
+}
+
+proof fn screens_match(a: Room, b: Room, viewer: ClientId) {
+  claim if look_alike(a, b, viewer)
+      and a.is_in_round()
+      and a.latest is some(game)
+      and b.latest is some(twin) {
+    every member in a.members {
+      if member.id == viewer
+          and screen.board(game, member.seat) returns x
+          and screen.board(twin, member.seat) returns y {
+        x == y
+      }
+    }
+  }
+
+  claim if look_alike(a, b, viewer)
+      and a.is_in_round()
+      and a.latest is some(game)
+      and b.latest is some(twin) {
+    every member in a.members {
+      if member.id == viewer
+          and screen.prompt(game, member.seat) returns x
+          and screen.prompt(twin, member.seat) returns y {
+        x == y
+      }
+    }
+  }
+}
+
+proof fn news_matches(a: Room, b: Room, viewer: ClientId) {
+  require look_alike(a, b, viewer), a.is_in_round()
+  claim every news: Text {
+    if a.announce(news) returns x and b.announce(news) returns y { read_alike(x, y, viewer) }
+  }
+
+  claim every news: Text {
+    if a.show_boards(news) returns x and b.show_boards(news) returns y { read_alike(x, y, viewer) }
+  }
+
+  screens_match(a, b, viewer)
+}
