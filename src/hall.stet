@@ -53,6 +53,8 @@ pub fn Hall.leave(edit self, edit tx: Tx, id: ClientId) {
 }
 
 pub fn Hall.act(edit self, edit tx: Tx, id: ClientId, action: Action) {
+  claim before Room.act(_, actor, asked, _, _) { actor == id and asked == action }
+
   name = @clients.at(id).room
   messages = @rooms.at_to_edit(name).act(id, action, Clock.monotonic(), fresh_seed())
   @deliver(edit tx, messages)
@@ -90,11 +92,31 @@ pub fn Hall.take_outbox(edit self, id: ClientId) -> Outbox {
 }
 
 fn Hall.deliver(edit self, edit tx: Tx, messages: [Message]) {
-  for message in messages {
+  // Unless a client has fallen behind, it gets the messages that are addressed to it, and no
+  // others.
+  claim every id: ClientId {
+    if @clients.get(id) is some(client) and not client.outbox.is_last {
+      (old @clients).get(id) is some(was)
+        and client.outbox.text == was.outbox.text + text_for(id, messages)
+    }
+  }
+
+  for at, message in messages {
+    invariant every id: ClientId {
+      if @clients.get(id) is some(client) and not client.outbox.is_last {
+        (old @clients).get(id) is some(was)
+          and client.outbox.text == was.outbox.text + text_for(id, messages[..at])
+      }
+    }
+
     edit outbox = @clients.at_to_edit(message.to).outbox
     if outbox.is_last { continue }
     outbox.is_last = outbox.text.size + message.text.size > max_outbox_size
     outbox.text.add(if outbox.is_last { "You fell too far behind.\n" } else { message.text[..] })
     tx.wake_all(output_signal(message.to))
   }
+}
+
+spec fn text_for(id: ClientId, messages: [Message]) -> [u8] {
+  messages.filter(message => message.to == id).flat_map(message => message.text.bytes)
 }
