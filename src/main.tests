@@ -194,6 +194,10 @@ test "a refused move is private, and a long wipe clogs" with scenarios {
     expect send("bob", "review\n") == "! There's a review once a round is over.\n"
     expect receive("ann") == ""
     expect send("ann", "wipe a1 b1 c1 d1 e1 f1\n").contains(" and smeared ")
+    _ = receive("bob")
+    expect send("bob", "wipe a1\n")
+      == "! The sponge has to uncover a tile that hasn't been shown yet.\n"
+    expect receive("ann") == ""
     expect send("cy", "join cy\nname ada\n").ends_with("! You aren't in this round.\n")
   })
 }
@@ -255,6 +259,76 @@ test "a wrong name is kept from rivals, and the face is revealed when all are ou
   })
 }
 
+type Person = ann | bob | cy | watcher
+type Player = Int where 0 <= it < 3
+type Pick = Int where 0 <= it < 8
+type Spot = Int where 0 <= it < 70
+type Move = wipe(Spot) | name(list: Player, Pick)
+type Moves = List<(Person, Move)> where it.size <= 8
+
+// Faces are known by their tiles here, so one that's drawn under another title is caught too.
+fn expect_nothing_private(screen: Str, own: [Drawing], everyones: [Drawing], wiped: [Int]) {
+  for drawing in drawings(screen) {
+    if drawing.title != "THE WALL" {
+      expect own.has(drawing)
+      continue
+    }
+
+    for spot in 0..70 { expect drawing.depth(spot) > 0 or wiped.has(spot) }
+  }
+
+  words = screen.replace(".", " ").replace(",", " ").lower_ascii()
+  for face in everyones {
+    if words.words().has(face.title.lower_ascii()) { expect own.has(face) }
+  }
+}
+
+test "during a round, no connection is sent a hidden tile or a face that isn't on its list" (
+  moves: Moves,
+) with scenarios {
+  with_server(() => {
+    players: List<Str> = ["ann", "bob", "cy"]
+    seat(players)
+    lists = start(players) + [List<Drawing>()]
+    everyones = lists.flat_map(list => list)
+    expect_nothing_private(send("watcher", "join watcher\n"), [], everyones, [])
+
+    var wiped = List<Int>()
+    for (mover, move) in [(Person.ann, Move.wipe(23))] + moves {
+      reply = send(mover.name, match move {
+        :wipe(spot) => "wipe {spot_name(spot)}\n"
+        :name(list, pick) => "name {lists[list][pick].title}\n"
+      })
+
+      if reply.contains("Type start for another round.") { return }
+      if move is :wipe(spot) and not reply.starts_with("!") { wiped.push(spot) }
+
+      for at, person in Person.all {
+        screen = send(person.name, "who\nlook\nreview\nstart\nhelp\n")
+        expect faces(screen).is_empty() == (person == :watcher)
+        expect_nothing_private(screen, lists[at], everyones, wiped)
+      }
+
+      expect_nothing_private(reply, lists[Int(mover)], everyones, wiped)
+    }
+  })
+}
+
+test "no round repeats another's faces or wall, in the same room or in the next" with scenarios {
+  with_server(() => {
+    var seen = List<Drawing>()
+    for room in ["main", "attic"] {
+      _ = send(room, "join ann {room}\n")
+      for _ in 0..3 {
+        dealt = drawings(send(room, "start\n"))
+        expect dealt.size == 9 and not dealt.any(drawing => seen.has(drawing))
+        seen.extend(dealt)
+        _ = send(room, "name {dealt[0].title}\n")
+      }
+    }
+  })
+}
+
 test "of players who name the face at once, just one wins" with scenarios {
   with_server(() => {
     players: List<Str> = ["ann", "bob", "cy"]
@@ -305,6 +379,21 @@ test "when a player drops out, the clock starts again only if the turn was their
     expect not receive("cy").contains("ran out of time")
     wait(6s)
     expect receive("cy").starts_with("{wiper} ran out of time.\n")
+  })
+}
+
+test "a player who stops reading holds nobody up, and is cut off" with scenarios {
+  with_server(() => {
+    seat(["ann", "bob", "cy"])
+    for _ in 0..60 {
+      truth = true_face(start(["ann", "bob"]))
+      expect send("ann", "name {truth.title}\n").contains("ann named {truth.title}, and wins!")
+      _ = receive("bob")
+    }
+
+    reply = write_bytes("cy", "", 1s)
+    expect reply.is_closed() and reply.bytes().ends_with("\nYou fell too far behind.\n")
+    expect send("ann", "who\n").ends_with("In room main: ann (60 wins), bob.\n")
   })
 }
 
