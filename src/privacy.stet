@@ -99,6 +99,8 @@ pub fn commands_keep_secrets(
   proof_only(still_alike(a, b, sent_a, sent_b, viewer))
 }
 
+// A wipe tells the tiles that it uncovers, and nothing of those that it smears. So `b` may have any
+// true face that agrees with what `a` shows.
 pub fn wiping_keeps_secrets(
   edit a: Room,
   edit b: Room,
@@ -159,9 +161,14 @@ pub fn naming_keeps_secrets(
   sent_b = b.act(id, :name_face(name_b), now, seed)
   prove a.members == b.members
   prove a.latest is some(game) and b.latest is some(twin) and game.phase == twin.phase
-  prove a.latest is some(game) and b.latest is some(twin) and game.looks_like(twin, none)
+  prove identical(a.latest?.wall, b.latest?.wall)
+  prove a.latest is some(game) and b.latest is some(twin) and game.looks_like(twin, none) by {
+    cases (old a).may_name(id, name_a)
+    cases (old a).would_win(id, name_a)
+  }
+
   prove look_alike(a, b, viewer)
-  prove if a.is_in_round() and identical(a, old a) { read_alike(sent_a, sent_b, viewer) }
+  prove if not (old a).may_name(id, name_a) { read_alike(sent_a, sent_b, viewer) }
   prove if a.is_in_round() { read_alike(sent_a, sent_b, viewer) } by { news_matches(a, b, viewer) }
   proof_only(still_alike(a, b, sent_a, sent_b, viewer))
 }
@@ -199,6 +206,7 @@ spec fn Room.would_win(self, id: ClientId, name: Str) -> Bool {
   }
 }
 
+// The viewer's own board and prompt are the same in both rooms.
 proof fn screens_match(a: Room, b: Room, viewer: ClientId) {
   claim if look_alike(a, b, viewer)
       and a.is_in_round()
@@ -227,6 +235,7 @@ proof fn screens_match(a: Room, b: Room, viewer: ClientId) {
   }
 }
 
+// So is what they're sent along with any news.
 proof fn news_matches(a: Room, b: Room, viewer: ClientId) {
   require look_alike(a, b, viewer), a.is_in_round()
   claim every news: Text {

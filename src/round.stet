@@ -321,6 +321,7 @@ fn next_turn(players: [Player], after: Seat) -> Phase {
 spec fn puts_out(before: Round, after: Round, seat: Int) -> Bool {
   0 <= seat < before.players.size == after.players.size
     and after.players == before.players.with_item_at(seat, after.players[seat])
+    and after.players[seat].missed_turns == before.players[seat].missed_turns
     and if before.phase is :turn(wiper) and wiper == seat {
       passes_turn(after.players, seat, after.phase)
     } else {
