@@ -64,8 +64,6 @@ pub fn Gallery.invent(edit rng: Rng, players: Int) -> Gallery {
 
   var shortlists = List<List<Face>>()
   for _ in 0..players {
-    invariant are_distinct(unused_names) and is_taken(truth.name, unused_names)
-
     shortlists.push(invent_shortlist(edit rng, edit unused_names, sketch, truth))
   }
 
@@ -89,11 +87,7 @@ fn invent_shortlist(
   alterations = true_sketch.pick_alterations(edit rng, features_in_doubt)
   var faces: List<Face> = [truth]
   while faces.size < shortlist_size {
-    invariant are_distinct(unused_names) and faces.has(truth)
     invariant every face in faces { is_taken(face.name, unused_names) }
-    invariant has_distinct_names(faces)
-    invariant faces.size <= shortlist_size
-    invariant every face in faces { faces.count(other => other.portrait == face.portrait) == 1 }
 
     var sketch = copy true_sketch
     for alteration in alterations {

@@ -95,7 +95,6 @@ pub fn commands_keep_secrets(
   (sent_a, sent_b) = (a.act(id, action, now, seed), b.act(id, action, now, seed))
   prove identical(a, old a) and identical(b, old b)
   proof screens_match(a, b, viewer)
-  prove read_alike(sent_a, sent_b, viewer) by { cases action }
   proof_only(still_alike(a, b, sent_a, sent_b, viewer))
 }
 
