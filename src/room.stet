@@ -39,6 +39,8 @@ pub type Room {
     if member.seat is some(seat) { @latest is some(game) and game.is_seat_of(seat, member.name) }
   }
 
+  claim every pub method except [act] { Round.deal never called }
+
 pub fn Room.new(name: Name, turn_time: Duration) -> Room { Room { name, turn_time } }
 
 pub fn Room.is_empty(self) -> Bool { @members.is_empty() }
@@ -101,6 +103,7 @@ pub fn Room.act(
 
   // Anyone can start a round, but nobody can deal away one that's under way.
   claim if action is :start { @is_in_round() }
+  claim before Round.deal(_, _) { action is :start and not (old self).is_in_round() }
   claim if action is :start and (old self).is_in_round() { identical(self, old self) }
 
   // A win is counted for the first to name the true face, and for nobody else.
@@ -157,6 +160,9 @@ pub fn Room.is_overdue(self, now: MonotonicTime) -> Bool {
 }
 
 pub fn Room.end_overdue_turn(edit self, now: MonotonicTime) -> List<Message> {
+  claim @members == old @members
+  claim if now - old @turn_began < old @turn_time { identical(self, old self) }
+
   if not @is_overdue(now) { return [] }
   :turn(seat) = @game().phase else panic("a round is under way")
   @game().miss_turn(seat)
