@@ -8,13 +8,13 @@
 
 ## What must always hold
 
-1. The true face is on my shortlist exactly once, and any two of my faces differ in some tile.
+1. The true face is on my shortlist exactly once, and any two of my faces differ in some tile and in name. My shortlist and the true face stay as they were dealt.
 2. Every uncovered tile is the true portrait's tile.
 3. A face of mine is crossed off when a tile that has been shown contradicts it, and only then. So the true face never is.
 4. Until the round is over, I learn nothing of the hidden tiles or of a rival's shortlist.
 5. I win if I'm the first to name the true face, and in no other way.
 6. Nobody wipes out of turn, and a refused move changes nothing.
-7. The review counts exactly the faces that each wipe crossed off for each player.
+7. The review tells which tiles each wipe uncovered and smeared, and counts exactly the faces that it crossed off for each player.
 
 ## Other rules that a player would notice
 

@@ -35,20 +35,45 @@ Every round ends with the review:
 
 ## What's proved
 
-These are about the rules of a round, in src/gallery.stet, src/wall.stet and src/round.stet.
+**The round** (src/gallery.stet, src/wall.stet and src/round.stet)
 
-- Every shortlist has eight faces and holds the true one exactly once, and any two of them differ in some tile.
-- Every tile that has been shown is the true portrait's. A round starts with none shown, and only a wipe shows any.
+- Every shortlist has eight faces and holds the true one exactly once. Any two of them differ in some tile, and in name, whatever case it's typed in.
+- The true face, the players and their shortlists stay as they were dealt.
+- Every tile that has been shown is the true portrait's. A round starts with none shown, and only a wipe changes the wall.
 - A face is crossed off exactly when a shown tile contradicts it, and the true face never is.
-- A wipe uncovers as much of its path as the sponge holds, smears the rest, and changes no other tile.
-- A wipe out of turn is refused, and a refused wipe or name changes nothing in the round.
-- A player who is still in wins when the face that they name is the true one, and nobody wins any other way. The turn never rests with a player who is out.
-- Each wipe records how many faces every player who was still in had, before and after it.
+- A path is accepted exactly when it's a chain of 1 to 6 different tiles. A wipe is accepted exactly when it's that player's turn and it shows a new tile. It uncovers as much of its path as the sponge holds, smears the rest, and changes no other tile.
+- A player who is still in wins by giving the true face's name, and nobody wins any other way. Naming another face that they have left puts them out, and any other name is refused. A result is final.
+- The turn passes to the next player who is still in. Leaving or missing a second turn puts out just that player, and a player who is out stays out.
+- Each wipe's record has who made it, which tiles it uncovered and smeared, and how many faces every player who was still in had before and after it. Records never change, and the ending that the review is made from holds the round's own face, players and records.
+
+**The room** (src/room.stet and src/hall.stet)
+
+- Anyone gets in whose name is free, if the room has fewer than six. A newcomer has no seat in the current round, even under a leaver's name.
+- A member wipes, names and leaves only for the seat that was dealt to their name. Their wins go up by one exactly when they're first to name the true face.
+- A refused move changes nothing, not even the clock, and the room tells only the sender. Only `start` deals a round, and never over one that's under way.
+- When a room's messages are delivered, each client that hasn't fallen behind gets those addressed to it, in order, and no others.
+
+**The secrets** (src/privacy.stet)
+
+- During a round, nothing that a room sends a player or a watcher depends on a tile that hasn't been shown, or on a rival's shortlist. That covers the deal, joining, leaving, the clock and every command to the room, with their refusals. They learn the tiles that are uncovered, and that a guess was made and whether it was right. They don't learn which face a rival named.
+
+### Where the proofs stop
+
+- They're about calls that return. They don't rule out a panic, or say that dealing always finishes.
+- They stop at the round's facts and the room's messages. Drawing those facts, reading commands and writing to sockets are only tested.
+- The proof of secrecy takes the wall and your own shortlist as things that you may know. That those don't hint at the true face isn't proved. A deal comes from a fresh 64-bit seed and a generator that isn't cryptographic, so someone who worked out the seed would know the face.
+- It says nothing of how long a reply takes, or of players who compare their lists. There are no accounts, so one person with two connections can do that.
+
+## What's checked at run time
+
+- That a connection acts only in a room that it's a member of, and doesn't join it twice.
+- That there's a name for each face of a gallery.
 
 ## What's only tested
 
-- That the screens and the review draw those facts correctly, and that each connection acts for its own seat.
-- That nobody is sent a rival's faces or a hidden tile during a round.
-- That the faces on a list have different names, that players' lists differ, and that a list doesn't give the true face away by its place or by being the most average.
-- The order of turns, the clock, reading commands, and players who act at once, leave or stop reading.
+- That the screens, the news and the review draw those facts correctly, and that the review's totals add up.
+- That each connection speaks for its own member and is written its own messages, so that no rival's face or hidden tile reaches it.
+- That a room passes a valid wipe on to the round, and that every face's name can be typed.
+- That deals don't repeat, that players' lists differ, and that a list doesn't give the true face away by its place or by being the most average.
+- Who wipes first, when a turn runs out, reading commands, and players who act at once, leave or stop reading.
 - The built server, with 30 full rooms each playing the longest possible round (test/load.py).
