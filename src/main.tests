@@ -109,6 +109,35 @@ test "a leaver's turn passes on, and a newcomer with their name only watches" wi
   })
 }
 
+// Plays a round to its end, and returns the order of turns that it was announced with.
+fn play_round(players: [Str]) -> Text {
+  for player in players { _ = receive(player) }
+  screens = [send(players[0], "start\n"), receive(players[1])]
+  _ = send(players[0], "name {true_face(screens.map(screen => faces(screen))).title}\n")
+  order = screens[0].cut_text("The order is ").1 else panic("no round was dealt")
+  order.cut('.').0
+}
+
+test "the first wipe moves along by one when someone has joined" with scenarios {
+  with_server(() => {
+    seat(["ann", "bob"])
+    expect play_round(["ann", "bob"]) == "ann, bob"
+    expect play_round(["ann", "bob"]) == "bob, ann"
+    expect play_round(["ann", "bob"]) == "ann, bob"
+    seat(["cy"])
+    expect play_round(["ann", "bob", "cy"]) == "bob, cy, ann"
+  })
+}
+
+test "the first wipe moves along by one when someone has left" with scenarios {
+  with_server(() => {
+    seat(["ann", "bob", "cy"])
+    expect play_round(["ann", "bob", "cy"]) == "ann, bob, cy"
+    close("ann")
+    expect play_round(["bob", "cy"]) == "bob, cy"
+  })
+}
+
 test "players who start at once get one round" with scenarios {
   with_server(() => {
     players: List<Str> = ["ann", "bob", "cy"]
