@@ -106,6 +106,16 @@ pub fn Room.act(
   claim before Round.deal(_, _) { action is :start and not (old self).is_in_round() }
   claim if action is :start and (old self).is_in_round() { identical(self, old self) }
 
+  // Whoever comes and goes, nobody is kept from the first wipe or gets it again ahead of the rest.
+  claim if action is :start and not (old self).is_in_round() {
+    every was in old @members, member in @members {
+      if member.id == was.id and was.seat is some(before) {
+        member.seat is some(after)
+          and if before == 0 { after == @members.size - 1 } else { after < before }
+      }
+    }
+  }
+
   // A win is counted for the first to name the true face, and for nobody else.
   claim @members.size == old @members.size and every at, member in old @members {
     has_won = member.id == id
