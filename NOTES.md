@@ -20,7 +20,7 @@
 
 - A name of a player or a room is 1 to 12 letters or digits, and is shown in lower case. Case never matters in a command.
 - Anyone in a room may start a round. Whoever joins during one watches the wall, and is dealt into the next.
-- The first wipe moves along by one player each round.
+- The first wipe moves along by one player each round: at a deal, whoever last had it goes to the back of the line. A newcomer joins at the back too, and `who` lists the line in order.
 - Grout starts 1 to 3 layers deep, and a smear never takes it past 4, so a fresh sponge can uncover any tile.
 - A wipe can't go over a tile twice, and has to uncover one that hasn't been shown yet. So a round has at most 70 wipes.
 - Naming a face that's crossed off, or isn't on your list, is refused and costs nothing.

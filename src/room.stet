@@ -23,8 +23,8 @@ data Member { id: ClientId, name: Name, seat: Seat? = none, wins: Int = 0 }
 
 pub type Room {
   name: Name,
-  members: List<Member> = [],
-  latest: Round? = none,  // It stays after it's over, until the next is dealt.
+  members: List<Member> = [],  // in the order of their seats, with newcomers last
+  latest: Round? = none,       // It stays after it's over, until the next is dealt.
   rounds_dealt: Int = 0,
   turn_time: Duration,
   turn_began: MonotonicTime = MonotonicTime.distant_past(),
@@ -37,6 +37,11 @@ pub type Room {
   // A member's seat is the one that was dealt to their name, so no two members share one.
   claim every member in @members {
     if member.seat is some(seat) { @latest is some(game) and game.is_seat_of(seat, member.name) }
+  }
+
+  // Between deals, members only move up the line. If the first wiper has left, all of them have.
+  claim every at, member in @members {
+    if member.seat is some(seat) { at < seat or (at == seat and @members[0].seat == 0) }
   }
 
   claim every pub method except [act] { Round.deal never called }
@@ -117,13 +122,15 @@ pub fn Room.act(
   }
 
   // A win is counted for the first to name the true face, and for nobody else.
-  claim @members.size == old @members.size and every at, member in old @members {
+  claim @members.size == old @members.size and every member in old @members {
     has_won = member.id == id
       and action is :name_face(name)
       and member.seat is some(seat)
       and old @latest is some(game)
       and game.would_win(seat, name)
-    @members[at].wins == member.wins + Int(has_won)
+    any after in @members {
+      after.id == member.id and after.wins == member.wins + Int(has_won)
+    }
   }
 
   member = @members[@position(id)]
@@ -200,7 +207,7 @@ fn Room.is_in_round(self) -> Bool {
 fn Room.game(self) -> edit Round { @latest else panic("a round has been dealt") }
 
 fn Room.deal(edit self, now: MonotonicTime, seed: u64) -> List<Message> {
-  names = assign_seats(edit @members, @rounds_dealt)
+  names = assign_seats(edit @members)
   var rng = random.new(seed)
   @latest = Round.deal(edit rng, names)
   @rounds_dealt += 1
@@ -208,29 +215,12 @@ fn Room.deal(edit self, now: MonotonicTime, seed: u64) -> List<Message> {
   @show_boards(screen.opening(@rounds_dealt, names, @turn_time))
 }
 
-// Returns the names in the order of their seats. The first wipe is an advantage, so it moves along
-// by one member each round.
-fn assign_seats(edit members: List<Member>, rounds_dealt: Int) -> List<Text> {
-  var names = List<Text>()
-  for seat in 0..members.size {
-    invariant names.size == seat and members.size == old members.size
-    invariant every at, member in members {
-      member == Member { ..(old members)[at], seat: member.seat }
-    }
-
-    invariant every at, member in members {
-      own = (at - rounds_dealt).floor_mod(members.size)
-      if own < seat {
-        member.seat is some(given) and given == own and names[own] == member.name
-      }
-    }
-
-    edit member = members[(rounds_dealt + seat) % members.size]
-    member.seat = seat
-    names.push(member.name)
-  }
-
-  names
+// Returns the names in the order of their seats. The first wipe is an advantage, so whoever had it
+// goes to the back of the line.
+fn assign_seats(edit members: List<Member>) -> List<Text> {
+  if members[0].seat == 0 { members.push(members.remove(0)) }
+  for seat in 0..members.size { members[seat].seat = seat }
+  members.map(member => member.name)
 }
 
 fn Room.look(self, seat: Seat?) -> Text {
