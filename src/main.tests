@@ -6,6 +6,11 @@ fn with_server(scenario: fn()) {
   scenarios.run(main, settings: ["--listen", "127.0.0.1:8090"], scenario)
 }
 
+fn with_turn_time(turn_time: Duration, scenario: fn()) {
+  settings: List<Text> = ["--listen", "127.0.0.1:8090", "--turn-time", "{turn_time}"]
+  scenarios.run(main, settings: settings, scenario)
+}
+
 // Sends text on the named connection, which stays open, and returns what arrives within a second.
 fn send(connection: Str, text: Str) -> Text {
   write_bytes(connection, text, 1s).bytes().utf8_lossy()
@@ -452,6 +457,28 @@ test "a silent player loses their seat after half an hour" with scenarios {
     seat(["bob"])
     wait(2m)
     expect receive("bob") == "ann left.\n"
+  })
+}
+
+test "a player can use all of a turn that's longer than half an hour" with scenarios {
+  with_turn_time(1h, () => {
+    seat(["ann"])
+    expect send("ann", "start\n").contains("A turn lasts 3600s.")
+    wait(59m)
+    expect receive("ann") == ""
+    expect send("ann", "wipe a1\n").contains("ann uncovered A1.")
+  })
+}
+
+test "a player who waited long for a round isn't cut off before their turn" with scenarios {
+  with_server(() => {
+    seat(["ann", "bob"])
+    wait(29m)
+    _ = start(["ann", "bob"])
+    wait(100s)
+    expect receive("bob") == ""
+    _ = send("ann", "wipe a1\n")
+    expect send("bob", "wipe b1\n").contains("bob uncovered B1.")
   })
 }
 
