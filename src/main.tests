@@ -482,6 +482,32 @@ test "a player who waited long for a round isn't cut off before their turn" with
   })
 }
 
+test "silent players get both of their turns in full, and only then lose their seats"
+    with scenarios {
+  everyone: List<Str> = ["ann", "bob", "cy", "di", "ed", "flo"]
+  players = everyone[..each(1, 2, 6)]
+  turn_time = each(2m, 10m, 45m)
+  time_before_deal = each(1s, 29m)
+  with_turn_time(turn_time, () => {
+    seat(players)
+    wait(time_before_deal)
+    _ = start(players)
+
+    for penalty in ["", " again, and is out"] {
+      for player in players {
+        wait(turn_time - 30s)
+        news = receive(player)
+        expect not news.contains("Bye.") and not news.contains("{player} ran out of time")
+        wait(31s)
+        expect receive(player).contains("{player} ran out of time{penalty}.\n")
+      }
+    }
+
+    wait(30m)
+    expect send("gus", "join gus\n").contains("In room main: gus.")
+  })
+}
+
 test "a shutdown doesn't wait for an idle player" with scenarios {
   with_server(() => {
     seat(["ann"])
