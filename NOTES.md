@@ -29,4 +29,5 @@
 - The last player in still has to name the face. If nobody is left, the face is revealed and nobody wins.
 - The review counts no help for a player who was already out. It can be read again until the next round is dealt.
 - Wins, including those in practice, are counted for as long as the player stays connected.
-- A refusal begins with `!`, and leaves the connection open. A line of over 256 bytes closes it, and so does 30 minutes of silence, or falling 128 KB behind in reading.
+- A refusal begins with `!`, and leaves the connection open. A line of over 256 bytes closes it, and so does falling 128 KB behind in reading.
+- A connection that has sent nothing for 30 minutes is closed, but not while its player is still in a round.

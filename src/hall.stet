@@ -85,6 +85,10 @@ fn Hall.end_overdue_turn(edit self, edit tx: Tx, name: Name) {
 
 fn fresh_seed() -> u64 { Random.bytes(8).load_le64(0) }
 
+pub fn Hall.is_playing(self, id: ClientId) -> Bool {
+  @rooms.at(@clients.at(id).room).is_playing(id)
+}
+
 pub fn Hall.has_output(self, id: ClientId) -> Bool { not @clients.at(id).outbox.text.is_empty() }
 
 pub fn Hall.take_outbox(edit self, id: ClientId) -> Outbox {

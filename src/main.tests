@@ -508,6 +508,28 @@ test "silent players get both of their turns in full, and only then lose their s
   })
 }
 
+test "half a line can wait out a long turn too" with scenarios {
+  with_turn_time(1h, () => {
+    seat(["ann"])
+    _ = send("ann", "start\nwipe")
+    wait(59m)
+    expect send("ann", " a1\n").contains("ann uncovered A1.")
+  })
+}
+
+test "being dealt into rounds doesn't keep a silent player's seat for them" with scenarios {
+  with_server(() => {
+    seat(["ann", "bob", "cy"])
+    wait(29m)
+    _ = send("bob", "who\n")
+    truth = true_face(start(["ann", "bob"]))
+    wait(100s)
+    expect receive("bob") == ""
+    expect send("ann", "name {truth.title}\n").ends_with("cy left.\n")
+    expect receive("cy").ends_with("You've been silent for too long. Bye.\n")
+  })
+}
+
 test "a shutdown doesn't wait for an idle player" with scenarios {
   with_server(() => {
     seat(["ann"])

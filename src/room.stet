@@ -50,6 +50,11 @@ pub fn Room.new(name: Name, turn_time: Duration) -> Room { Room { name, turn_tim
 
 pub fn Room.is_empty(self) -> Bool { @members.is_empty() }
 
+// Whether this member is still in a round that's under way.
+pub fn Room.is_playing(self, id: ClientId) -> Bool {
+  @members[@position(id)].seat is some(seat) and @is_in_round() and @game().is_playing(seat)
+}
+
 pub fn Room.join(edit self, id: ClientId, name: Name) -> List<Message> fails JoinRefusal {
   require @members.all(member => member.id != id)
   claim succeeds == (old @members.size < 6 and (old @members).all(member => member.name != name))

@@ -72,6 +72,11 @@ fn serve_guest(edit connection: listener.Connection, guest: Guest) {
     connection.send(outbox.text)
     if outbox.is_last { return }
 
+    // A player may have to wait long for a turn. The room's clock puts out one who has gone away,
+    // and the news of that brings this loop around again.
+    is_playing = shared_state.read(Shared, state => state.is_playing(id))
+    connection.idle_timeout = if is_playing { forever } else { options.idle_timeout }
+
     connection.mark_idle()
     line = connection.read_line_or(
       max_line_size,
