@@ -105,7 +105,11 @@ fn Hall.deliver(edit self, edit tx: Tx, messages: [Message]) {
     }
   }
 
+  // Nobody is cut off while what's waiting for them fits in 128 KB.
+  claim every id: ClientId { keeps_up(old self, self, id, messages) }
+
   for at, message in messages {
+    invariant every id: ClientId { keeps_up(old self, self, id, messages[..at]) }
     invariant every id: ClientId {
       if @clients.get(id) is some(client) and not client.outbox.is_last {
         (old @clients).get(id) is some(was)
@@ -123,4 +127,12 @@ fn Hall.deliver(edit self, edit tx: Tx, messages: [Message]) {
 
 spec fn text_for(id: ClientId, messages: [Message]) -> [u8] {
   messages.filter(message => message.to == id).flat_map(message => message.text.bytes)
+}
+
+spec fn keeps_up(before: Hall, after: Hall, id: ClientId, messages: [Message]) -> Bool {
+  if before.clients.get(id) is some(was)
+      and not was.outbox.is_last
+      and was.outbox.text.size + text_for(id, messages).size <= 128 * 1024 {
+    after.clients.get(id) is some(client) and not client.outbox.is_last
+  }
 }
