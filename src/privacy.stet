@@ -172,7 +172,8 @@ pub fn naming_keeps_secrets(
   proof_only(still_alike(a, b, sent_a, sent_b, viewer))
 }
 
-// Any two deals that give the viewer the same wall and shortlist are announced in the same way.
+// Any two deals that give the viewer the same wall and shortlist are announced in the same way. The
+// room keeps nothing of a deal outside the round, or the other proofs would take it to be public.
 pub fn dealing_keeps_secrets(
   room: Room,
   viewer: ClientId,
@@ -190,7 +191,10 @@ pub fn dealing_keeps_secrets(
     news_matches(a, b, viewer)
   }
 
-  proof_only(if look_alike(a, b, viewer) { read_alike(sent_a, sent_b, viewer) })
+  proof_only(
+    identical(a, Room { ..b, latest: a.latest })
+      and if look_alike(a, b, viewer) { read_alike(sent_a, sent_b, viewer) }
+  )
 }
 
 spec fn Room.may_name(self, id: ClientId, name: Str) -> Bool {
