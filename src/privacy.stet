@@ -115,6 +115,8 @@ pub fn wiping_keeps_secrets(
   (sent_a, sent_b) = (a.act(id, :wipe(path), now, seed), b.act(id, :wipe(path), now, seed))
   spec is_same_reveal =
     a.latest is some(game) and b.latest is some(twin) and twin.could_show(game.wall)
+
+  // The same sponge leaves the same grout, and the two faces agree wherever it has been.
   prove if is_same_reveal and a.latest is some(game) and b.latest is some(twin) {
     every spot in 0..grid.tile_count {
       game.wall.grout[spot] == twin.wall.grout[spot]
