@@ -5,6 +5,9 @@
 - **Does "name the face at any turn" include a rival's turn?** Here it does, since the game is a race. The first right name to reach the server wins.
 - **What does a wrong name cost?** Here it puts the player out of the round. Otherwise they could just try every name.
 - **Does a smear take back what a tile showed?** Here it doesn't. The tile is hidden again, but it "has been shown", so the faces that it crossed off stay crossed off.
+- **Will strangers play each other?** Here players are trusted. Someone who joins twice sees two lists with just one name in common, and wins before the first wipe. Giving the true face another name on each list wouldn't stop them, since the pictures match too. It would take accounts, or one seat for each address, which shuts out players who share one.
+- **Does a deal have to resist a determined attacker?** Here it comes from a fresh 64-bit seed and a generator that isn't meant for secrets. Trying every seed would take one core about 150 years, for each round, and no shortcut is known to us. If there are prizes, draw the deal from the system's randomness instead.
+- **Should waiting count as silence?** Here it does, except while a player is still in a round. So a watcher or a player who is out can be disconnected during a long round, and one who last typed over 30 minutes ago is disconnected as the round ends. They lose their wins. Without the limit, someone who has walked away would hold a seat, and slow every round.
 
 ## What must always hold
 

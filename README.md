@@ -51,7 +51,8 @@ Every round ends with the review:
 - Anyone gets in whose name is free, if the room has fewer than six. A newcomer has no seat in the current round, even under a leaver's name.
 - A member wipes, names and leaves only for the seat that was dealt to their name. Their wins go up by one exactly when they're first to name the true face.
 - A refused move changes nothing, not even the clock, and the room tells only the sender. Only `start` deals a round, and never over one that's under way.
-- When a room's messages are delivered, each client that hasn't fallen behind gets those addressed to it, in order, and no others.
+- At each deal, whoever wiped first in the last round goes last, and the rest of its players move nearer the front, whoever has joined or left.
+- When a room's messages are delivered, each client gets those addressed to it, in order, and no others. It's only cut off if that would leave it over 128 KB behind.
 
 **The secrets** (src/privacy.stet)
 
@@ -62,7 +63,7 @@ Every round ends with the review:
 - They're about calls that return. They don't rule out a panic, or say that dealing always finishes.
 - They stop at the round's facts and the room's messages. Drawing those facts, reading commands and writing to sockets are only tested.
 - The proof of secrecy takes the wall and your own shortlist as things that you may know. That those don't hint at the true face isn't proved. A deal comes from a fresh 64-bit seed and a generator that isn't cryptographic, so someone who worked out the seed would know the face.
-- It says nothing of how long a reply takes, or of players who compare their lists. There are no accounts, so one person with two connections can do that.
+- It says nothing of how long a reply takes, or of players who compare their lists. There are no accounts, so one person with two connections can do that, and win before the first wipe.
 
 ## What's checked at run time
 
@@ -73,7 +74,8 @@ Every round ends with the review:
 
 - That the screens, the news and the review draw those facts correctly, and that the review's totals add up.
 - That each connection speaks for its own member and is written its own messages, so that no rival's face or hidden tile reaches it.
-- That a room passes a valid wipe on to the round, and that every face's name can be typed.
+- That a room passes a valid wipe, a wrong name or a departure on to the round, and that every face's name can be typed.
 - That deals don't repeat, that players' lists differ, and that a list doesn't give the true face away by its place or by being the most average.
-- Who wipes first, when a turn runs out, reading commands, and players who act at once, leave or stop reading.
+- When a turn runs out, and that nobody is disconnected for silence while they're still in a round.
+- Reading commands, and players who act at once, leave or stop reading.
 - The built server, with 30 full rooms each playing the longest possible round (test/load.py).
