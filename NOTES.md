@@ -2,12 +2,7 @@
 
 ## Open questions about the spec
 
-- **Does "name the face at any turn" include a rival's turn?** Here it does, since the game is a race. The first right name to reach the server wins.
-- **What does a wrong name cost?** Here it puts the player out of the round. Otherwise they could just try every name.
-- **Does a smear take back what a tile showed?** Here it doesn't. The tile is hidden again, but it "has been shown", so the faces that it crossed off stay crossed off.
-- **Will strangers play each other?** Here players are trusted. Someone who joins twice sees two lists with just one name in common, and wins before the first wipe. Giving the true face another name on each list wouldn't stop them, since the pictures match too. It would take accounts, or one seat for each address, which shuts out players who share one.
-- **Does a deal have to resist a determined attacker?** Here it comes from a fresh 64-bit seed and a generator that isn't meant for secrets. Trying every seed would take one core about 150 years, for each round, and no shortcut is known to us. If there are prizes, draw the deal from the system's randomness instead.
-- **Should waiting count as silence?** Here it does, except while a player is still in a round. So a watcher or a player who is out can be disconnected during a long round, and one who last typed over 30 minutes ago is disconnected as the round ends. They lose their wins. Without the limit, someone who has walked away would hold a seat, and slow every round.
+None.
 
 ## What must always hold
 
@@ -18,9 +13,17 @@
 5. I win if I'm the first to name the true face, and in no other way.
 6. Nobody wipes out of turn, and a refused move changes nothing.
 7. The review tells which tiles each wipe uncovered and smeared, and counts exactly the faces that it crossed off for each player.
+8. A bot doesn't cheat. What it does, and when, depends only on what a person in its seat could see, and never on a hidden tile or another player's shortlist.
+9. Until the round is over, I learn nothing of a bot's shortlist beyond the moves that it makes.
+10. A bot is bound by the same rules of wiping and naming as I am, never names a wrong face, and never stalls a round.
 
 ## Other rules that a player would notice
 
+- A face can be named on anyone's turn, and the first right name to reach the server wins.
+- A wrong name puts the player out of the round.
+- A smear hides a tile again, but the faces that the tile crossed off stay crossed off.
+- Players are trusted. Nothing stops one person from joining twice and comparing lists.
+- A deal comes from a fresh 64-bit seed and a generator that isn't meant for secrets, and that's enough.
 - A name of a player or a room is 1 to 12 letters or digits, and is shown in lower case. Case never matters in a command.
 - Anyone in a room may start a round. Whoever joins during one watches the wall, and is dealt into the next.
 - The first wipe moves along by one player each round: at a deal, whoever last had it goes to the back of the line. A newcomer joins at the back too, and `who` lists the line in order.
@@ -31,6 +34,25 @@
 - A turn that runs out passes on. A player who misses two in one round is out, as is one who disconnects.
 - The last player in still has to name the face. If nobody is left, the face is revealed and nobody wins.
 - The review counts no help for a player who was already out. It can be read again until the next round is dealt.
-- Wins, including those in practice, are counted for as long as the player stays connected.
+- `review NAME` shows the asker all eight faces that NAME held in the finished round, even if NAME has left. It's refused whenever `review` is, or if NAME wasn't dealt in.
+- It says which face was true, and which tile crossed off each one that went, even after NAME was out. That's a tile of the first wipe to contradict the face, and if there are several, the first in reading order.
+- Wins, including those in practice, are counted for as long as the player stays in the room.
+- The roll call and a round's opening line wrap between players, to fit 80 columns.
 - A refusal begins with `!`, and leaves the connection open. A line of over 256 bytes closes it, and so does falling 128 KB behind in reading.
-- A connection that has sent nothing for 30 minutes is closed, but not while its player is still in a round.
+- A connection that has sent nothing for 30 minutes is closed, but not while its player is still in a round. Waiting counts as silence, so a watcher or a player who is out can be disconnected during a long round, and a long-silent player as it ends.
+
+### Bots
+
+- Anyone in a room may seat a bot, unless the room is full. It's called bot1, bot2 and so on, by the lowest number whose name is free there, and a person can't then take that name.
+- A bot joins as a person does, and gets its own shortlist, turns, wins and rows in the review. The roll call shows `bot1 (easy)`, or `bot1 (easy, 2 wins)`.
+- Anyone may dismiss a bot, but not during a round, even if the bot is only watching.
+- When someone whose name is free joins a full room with bots, the most recently seated bot first leaves, as if it had quit, even during a round.
+- When the last person leaves, the room closes, bots and all. Whoever joins an empty room is told about bots.
+- A bot wipes 3 seconds after its turn begins, and the turn clock never runs out on it. Reading order is A1, B1 and so on to G10.
+- An easy bot wipes one tile: the first in reading order where its remaining faces differ.
+- A sharp bot makes the legal wipe that leaves it the fewest faces on average, taking each remaining face as equally likely. Ties go to the shorter path, and then by reading order, tile by tile.
+- With one face left, either kind wipes just the first tile that hasn't been shown. If there's none, it waits.
+- A bot never guesses. Once it has one face left, it names it after 5 seconds if sharp, or 20 if easy, on anyone's turn. Nothing restarts that wait.
+- A bot may act up to a second late, but never early. Bots' moves happen in the order that they fell due. At a tie, naming comes before wiping, and then the earlier seat goes first.
+- Bots play on when every person is out. Nothing that was due carries into another round.
+- Thirty rooms of five sharp bots don't make replies noticeably slow for anyone.
