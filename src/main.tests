@@ -540,3 +540,25 @@ test "a shutdown doesn't wait for an idle player" with scenarios {
     expect receive("ann") == "The server is shutting down.\n"
   })
 }
+
+test "a welcome, the roll call and the opening wrap between players" with scenarios {
+  with_server(() => {
+    players = ["a", "b", "c", "d", "e"].map(letter => letter.repeat(12))
+    seat(players.map(player => player[..]))
+    expect send("flo", "join ffffffffffff\n").contains("""
+      Welcome, ffffffffffff. In room main: aaaaaaaaaaaa, bbbbbbbbbbbb, cccccccccccc,
+      dddddddddddd, eeeeeeeeeeee, ffffffffffff.
+      Type start
+      """)
+    expect send("flo", "who\n") == """
+      In room main: aaaaaaaaaaaa, bbbbbbbbbbbb, cccccccccccc, dddddddddddd,
+      eeeeeeeeeeee, ffffffffffff.
+
+      """
+    expect send("flo", "start\n").contains("""
+      Round 1. The order is aaaaaaaaaaaa, bbbbbbbbbbbb, cccccccccccc, dddddddddddd,
+      eeeeeeeeeeee, ffffffffffff. A turn lasts 120s.
+      Wipe where
+      """)
+  })
+}

@@ -72,7 +72,7 @@ pub fn Room.join(edit self, id: ClientId, name: Name) -> List<Message> fails Joi
 
   news = @tell_all("{name} joined.\n")
   @members.push(Member { id, name })
-  news + tell(id, "Welcome, {name}. {@roll_call()}{@look(none)}")
+  news + tell(id, @roll_call(greeting: "Welcome, {name}. ") + @look(none))
 }
 
 pub fn Room.leave(edit self, id: ClientId, now: MonotonicTime) -> List<Message> {
@@ -253,8 +253,8 @@ fn Room.show_boards(self, news: Str) -> List<Message> {
     + @announce(news)
 }
 
-fn Room.roll_call(self) -> Text {
-  "In room {@name}: {@members.map(member => member.label()).join(", ")}.\n"
+fn Room.roll_call(self, greeting: Str = "") -> Text {
+  screen.list_players("{greeting}In room {@name}:", @members.map(member => member.label()), ".")
 }
 
 fn Member.label(self) -> Text {

@@ -5,6 +5,8 @@ import ./picture { Panel }
 import ./round { Refusal, Round, Seat }
 import ./wall { Path, Wall }
 
+const line_width = 80
+
 // The wall comes last, so that it stays in sight on a short terminal.
 pub fn board(game: Round, seat: Seat?) -> Text {
   wall_panel = picture.of_wall(game.wall)
@@ -32,11 +34,24 @@ fn why_crossed_off(mosaic: Wall, face: Face) -> Text {
 }
 
 pub fn opening(number: Int, order: [Text], turn_time: Duration) -> Text {
-  """
-    Round {number}. The order is {order.join(", ")}. A turn lasts {turn_time}.
-    Wipe where your faces differ, as in wipe C4 C5 D5. To guess, type name FACE.
+  list_players("Round {number}. The order is", order, ". A turn lasts {turn_time}.")
+    + "Wipe where your faces differ, as in wipe C4 C5 D5. To guess, type name FACE.\n"
+}
 
-    """
+// Puts the players between `lead` and `tail`, and wraps only between one player and the next.
+pub fn list_players(lead: Str, players: [Text], tail: Str) -> Text {
+  var text = "", line: Text = lead
+  for at, player in players {
+    item = player + if at < players.size - 1 { "," } else { tail }
+    if at > 0 and line.size + 1 + item.size > line_width {
+      text.add("{line}\n")
+      line = item
+    } else {
+      line.add(" {item}")
+    }
+  }
+
+  "{text}{line}\n"
 }
 
 // One line on what happens next.
