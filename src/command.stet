@@ -8,7 +8,7 @@ const default_room = "main"
 pub type Name = Text where 1 <= it.size <= 12 and it.bytes.all(b => b is 'a'..='z' | '0'..='9')
 
 // A command for the room that the player is in.
-pub type Action = who | start | look | review | wipe(Path) | name_face(Text)
+pub type Action = who | start | look | review | review_player(Name) | wipe(Path) | name_face(Text)
 
 pub type Command = join(player: Name, room: Name) | act(Action) | help | quit | blank
 
@@ -33,6 +33,7 @@ pub const help = """
     name FACE         on anyone's turn, name the face. If you're wrong, you're out
     look              show your shortlist and the wall again
     review            show how much each wipe of the last round helped each player
+    review NAME       show the faces that NAME held, and what crossed each one off
     who               list the players in your room, and their wins
     help              show this
     quit              leave
@@ -54,6 +55,8 @@ pub fn parse(line: [u8]) -> Command fails Misread {
     ["name", ..] => fail Misread { hint: "Type name, and then the name above one of your faces." }
     ["look"] => :act(:look)
     ["review"] => :act(:review)
+    ["review", player] => :act(:review_player(parse_name(player)))
+    ["review", ..] => fail Misread { hint: "Type review, or review NAME." }
     ["who"] => :act(:who)
     ["help"] => :help
     ["quit"] => :quit

@@ -9,6 +9,8 @@ expect parse("wipe") fails Misread { hint: "A wipe covers 1 to 6 tiles, as in wi
 expect parse("wipe c4 h4") fails Misread { hint: "The tiles run from A1 to G10." }
 expect parse("wipe g1 a2") fails Misread { .. }
 expect parse("name Opal") == :act(:name_face("opal"))
+expect parse("review Ann") == :act(:review_player("ann"))
+expect parse("review ann bob") fails Misread { hint: "Type review, or review NAME." }
 expect help.lines().all(line => line.char_count() <= 80)
 
 test "any bytes are a command or get a hint of one plain line" (line: List<u8>) {

@@ -159,6 +159,12 @@ fn Drawing.tile(self, spot: Int) -> Text {
 
 fn spot_name(spot: Int) -> Text { "{"ABCDEFG"[spot % 7..][..1]}{spot / 7 + 1}" }
 
+// The first spot in reading order where the faces differ.
+fn first_difference(list: [Drawing]) -> Int {
+  List.filled_by(70, i => i).find_where(i => list.any(face => face.tile(i) != list[0].tile(i)))
+    else panic("two faces look the same")
+}
+
 fn review_line(player: Str, before: Int, after: Int) -> Text {
   bar = "o".repeat(after).pad_end(before, 'x').pad_end(8, '.')
   amount = if before == after { "no help" } else { "{before - after} crossed off" }
@@ -176,10 +182,7 @@ test "on screen, wipes show the true tiles and cross off just the faces that dif
     // Each wipes one tile where their own faces differ, until one of them is sure.
     while lists.all(list => list.size > 1) {
       wiper = shown.size % 2
-      spot = List
-          .filled_by(70, i => i)
-          .find_where(i => lists[wiper].any(face => face.tile(i) != lists[wiper][0].tile(i)))
-        else panic("two faces look the same")
+      spot = first_difference(lists[wiper])
       shown.push(spot)
 
       var entry = "{shown.size}. {players[wiper]} uncovered {spot_name(spot)}.\n"
@@ -338,7 +341,7 @@ test "during a round, no connection is sent a hidden tile or a face that isn't o
       if move is :wipe(spot) and not reply.starts_with("!") { wiped.push(spot) }
 
       for at, person in Person.all {
-        screen = send(person.name, "who\nlook\nreview\nstart\nhelp\n")
+        screen = send(person.name, "who\nlook\nreview\nreview ann\nstart\nhelp\n")
         expect faces(screen).is_empty() == (person == :watcher)
         expect_nothing_private(screen, lists[at], everyones, wiped)
       }
@@ -560,5 +563,36 @@ test "a welcome, the roll call and the opening wrap between players" with scenar
       eeeeeeeeeeee, ffffffffffff. A turn lasts 120s.
       Wipe where
       """)
+  })
+}
+
+test "after a round, the asker alone is shown anyone's shortlist, even a leaver's" with scenarios {
+  with_server(() => {
+    too_soon = "! There's a review once a round is over.\n"
+    seat(["ann", "bob", "cy"])
+    expect send("ann", "review ann\n") == too_soon
+    lists = start(["ann", "bob", "cy"])
+    truth = true_face(lists)
+    for name in ["ann", "bob", "zed"] { expect send("ann", "review {name}\n") == too_soon }
+
+    spot = first_difference(lists[1])
+    _ = send("ann", "wipe {spot_name(spot)}\n")
+    close("bob")
+    seat(["di"])
+    _ = send("ann", "name {truth.title}\n")
+    seat(["bob"])
+    for player in ["ann", "di"] { _ = receive(player) }
+
+    screen = send("di", "review BOB\n")
+    expect faces(screen) == lists[1] and screen.lines().all(line => line.char_count() <= 80)
+    expect screen.contains("bob held these faces. The true one was {truth.title}.\n")
+    for face in lists[1] {
+      is_crossed_off = screen.contains("{face.title} by {spot_name(spot)}")
+      expect is_crossed_off == (face.tile(spot) != truth.tile(spot))
+    }
+
+    expect receive("ann") == ""
+    expect send("ann", "review di\n") == "! Nobody of that name was dealt into the round.\n"
+    expect send("ann", "start\nreview bob\n").ends_with(too_soon)
   })
 }

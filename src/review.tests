@@ -1,5 +1,3 @@
-import ./gallery { Face }
-import ./grid
 import ./wall { Path }
 
 fn help(before: Size, after: Size) -> Help? { Help { before, after } }
@@ -42,4 +40,34 @@ test "the review has each wipe's help to each player, and the totals" {
     bob wrongly named Gus.
 
     """
+}
+
+fn face_marked_at(name: Str, spots: [Spot]) -> Face {
+  var portrait: grid.Portrait = [[' '; grid.tile_width]; grid.tile_count]
+  for spot in spots { portrait[spot][0] = '#' }
+  Face { name, portrait }
+}
+
+test "a face went by the first wipe that contradicted it, and never by a smear" {
+  truth = face_marked_at("Opal", [])
+  faces = [
+    face_marked_at("Ada", [0, 30]),
+    face_marked_at("Bea", [30, 31]),
+    face_marked_at("Cal", [29]),
+    face_marked_at("Dov", [0, 29]),
+    truth,
+  ]
+
+  player = Player { name: "ann", shortlist: faces, standing: :left }
+  wipes = [
+    Wipe { seat: 0, path: Path([31, 30, 29]), reach: 2, help: [help(5, 3)] },
+    Wipe { seat: 0, path: Path([0]), reach: 1, help: [none] },
+  ]
+
+  expect shortlist(Ending { truth, players: [player], wipes }, player).ends_with("""
+    ann held these faces. The true one was Opal.
+    Crossed off: Ada by C5, Bea by C5, Dov by A1.
+    Left at the end: Cal, Opal.
+
+    """)
 }

@@ -109,7 +109,7 @@ pub fn Room.act(
     identical(self, old self) and result is [only] and only.to == id
   }
 
-  claim if action is :who | :look | :review { identical(self, old self) }
+  claim if action is :who | :look | :review | :review_player(_) { identical(self, old self) }
 
   // Anyone can start a round, but nobody can deal away one that's under way.
   claim if action is :start { @is_in_round() }
@@ -142,15 +142,22 @@ pub fn Room.act(
   match action {
     :who => tell(id, @roll_call())
     :look => tell(id, @look(member.seat))
-    :review => match @latest?.ending() {
-      some(ending) => tell(id, review.text(ending))
-      none => refuse(id, "There's a review once a round is over.")
-    }
+    :review => @review(id, none)
+    :review_player(name) => @review(id, name)
     :start if @is_in_round() => refuse(id, "A round is already under way.")
     :start => @deal(now, seed)
     :wipe(path) => @wipe(member, path, now) catch e { refuse(id, screen.explain(e)) }
     :name_face(name) => @name_face(member, name, now) catch e { refuse(id, screen.explain(e)) }
   }
+}
+
+// Reviews the finished round, or just the shortlist that was dealt to `name`.
+fn Room.review(self, id: ClientId, name: Name?) -> List<Message> {
+  ending = @latest?.ending() else return refuse(id, "There's a review once a round is over.")
+  wanted = name else return tell(id, review.text(ending))
+  player = ending.players.first_where(each => each.name == wanted)
+    else return refuse(id, "Nobody of that name was dealt into the round.")
+  tell(id, review.shortlist(ending, player))
 }
 
 fn Room.wipe(edit self, member: Member, path: Path, now: MonotonicTime) -> List<Message>

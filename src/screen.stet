@@ -16,17 +16,18 @@ pub fn board(game: Round, seat: Seat?) -> Text {
 
   view = game.view(seat else return picture.arrange([wall_panel]))
 
-  var text = picture.arrange(view.remaining.map(face_panel) + [wall_panel])
-  if not view.crossed_off.is_empty() {
-    reasons = view.crossed_off.map(face => why_crossed_off(game.wall, face))
-    lines = reasons.chunks(4).map(line => line.join(", "))
-    text.add("Crossed off: {lines.join(",\n             ")}.\n")
-  }
-
-  text
+  picture.arrange(view.remaining.map(face_panel) + [wall_panel])
+    + list_crossed_off(view.crossed_off.map(face => why_crossed_off(game.wall, face)))
 }
 
-fn face_panel(face: Face) -> Panel { picture.of_portrait(face.name, face.portrait) }
+// Each reason is like "Opal by C4".
+pub fn list_crossed_off(reasons: [Text]) -> Text {
+  if reasons.is_empty() { return "" }
+  lines = reasons.chunks(4).map(line => line.join(", "))
+  "Crossed off: {lines.join(",\n             ")}.\n"
+}
+
+pub fn face_panel(face: Face) -> Panel { picture.of_portrait(face.name, face.portrait) }
 
 fn why_crossed_off(mosaic: Wall, face: Face) -> Text {
   spot = mosaic.contradiction(face.portrait) else panic("a tile crossed this face off")
