@@ -1,5 +1,6 @@
 // What a player can type. Case doesn't matter.
 import ./grid { Spot }
+import ./strategy { Skill }
 import ./wall { Path, max_path_size, sponge_size }
 
 const default_room = "main"
@@ -10,7 +11,14 @@ pub type Name = Text where 1 <= it.size <= 12 and it.bytes.all(b => b is 'a'..='
 // A command for the room that the player is in.
 pub type Action = who | start | look | review | review_player(Name) | wipe(Path) | name_face(Text)
 
-pub type Command = join(player: Name, room: Name) | act(Action) | help | quit | blank
+pub type Command =
+  | join(player: Name, room: Name)
+  | seat_bot(Skill)
+  | dismiss(Name)
+  | act(Action)
+  | help
+  | quit
+  | blank
 
 // A line that isn't a command. The hint never repeats what was typed.
 pub data Misread { hint: Text }
@@ -28,6 +36,8 @@ pub const help = """
   and the rest of its path, in your rivals' way. Clean tiles are free to cross.
 
     join NAME [ROOM]  take a seat, in the room "main" unless you give another
+    bot easy          seat a computer player, or a better one with bot sharp
+    dismiss NAME      make a bot leave, between rounds
     start             deal a round to everyone in your room
     wipe C4 C5 D5     on your turn, drag the sponge over 1 to {max_path_size} tiles in a chain
     name FACE         on anyone's turn, name the face. If you're wrong, you're out
@@ -49,6 +59,10 @@ pub fn parse(line: [u8]) -> Command fails Misread {
     ["join", player] => :join(parse_name(player), parse_name(default_room))
     ["join", player, room] => :join(parse_name(player), parse_name(room))
     ["join", ..] => fail Misread { hint: "Type join NAME, or join NAME ROOM." }
+    ["bot", word] if Skill.from_name(word) is some(skill) => :seat_bot(skill)
+    ["bot", ..] => fail Misread { hint: "Type bot easy, or bot sharp." }
+    ["dismiss", bot] => :dismiss(parse_name(bot))
+    ["dismiss", ..] => fail Misread { hint: "Type dismiss, and then the name of a bot." }
     ["start"] => :act(:start)
     ["wipe", ..] => :act(:wipe(parse_path(words[1..])))
     ["name", face] => :act(:name_face(face))

@@ -11,6 +11,10 @@ expect parse("wipe g1 a2") fails Misread { .. }
 expect parse("name Opal") == :act(:name_face("opal"))
 expect parse("review Ann") == :act(:review_player("ann"))
 expect parse("review ann bob") fails Misread { hint: "Type review, or review NAME." }
+expect parse("Bot SHARP") == :seat_bot(:sharp)
+expect parse("bot easy easy") fails Misread { hint: "Type bot easy, or bot sharp." }
+expect parse("dismiss Bot1") == :dismiss("bot1")
+expect parse("dismiss") fails Misread { .. }
 expect help.lines().all(line => line.char_count() <= 80)
 
 test "any bytes are a command or get a hint of one plain line" (line: List<u8>) {

@@ -4,6 +4,7 @@ import shared_state { SharedState, Table, Tx, Visitor }
 import tasks
 import ./command { Action, Name }
 import ./room { ClientId, JoinRefusal, Message, Room }
+import ./strategy { Skill }
 
 const max_outbox_size = 128 << 10  // A client that falls further behind is disconnected.
 const output_added = tasks.Notify.new()
@@ -18,7 +19,7 @@ data Client { room: Name, outbox: Outbox = Outbox {} }
 pub type Hall {
   rooms: Table<Name, Room> = Table(),
   clients: Table<ClientId, Client> = Table(),
-  clients_ever: Int = 0,
+  clients_ever: Int = 0,  // including bots
   turn_time: Duration,
 }
 
@@ -44,11 +45,25 @@ pub fn Hall.join(edit self, edit tx: Tx, player: Name, name: Name) -> ClientId f
   id
 }
 
+// The last person to leave a room closes it, bots and all.
 pub fn Hall.leave(edit self, edit tx: Tx, id: ClientId) {
   name = @clients.at(id).room
   messages = @rooms.at_to_edit(name).leave(id, Clock.monotonic())
-  if @rooms.at(name).is_empty() { @rooms.remove(name) }
+  if not @rooms.at(name).has_people() { @rooms.remove(name) }
   @clients.remove(id)
+  @deliver(edit tx, messages)
+}
+
+pub fn Hall.seat_bot(edit self, edit tx: Tx, asker: ClientId, skill: Skill) {
+  name = @clients.at(asker).room
+  messages = @rooms.at_to_edit(name).seat_bot(asker, ClientId(@clients_ever), skill)
+  @clients_ever += 1
+  @deliver(edit tx, messages)
+}
+
+pub fn Hall.dismiss(edit self, edit tx: Tx, asker: ClientId, bot: Name) {
+  name = @clients.at(asker).room
+  messages = @rooms.at_to_edit(name).dismiss(asker, bot, Clock.monotonic())
   @deliver(edit tx, messages)
 }
 

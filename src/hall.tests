@@ -16,6 +16,7 @@ test "a client that falls behind is cut off, and the others lose nothing" {
 test "nothing is kept of a room once everyone has left" {
   var state = Hall { turn_time: 2m }, tx = Tx.for_test()
   id = state.join(edit tx, "ann", "attic")
+  if each(false, true) { state.seat_bot(edit tx, id, :sharp) }
   state.act(edit tx, id, :start)
   state.leave(edit tx, id)
   state.end_overdue_turn(edit tx, "attic")

@@ -596,3 +596,70 @@ test "after a round, the asker alone is shown anyone's shortlist, even a leaver'
     expect send("ann", "start\nreview bob\n").ends_with(too_soon)
   })
 }
+
+test "bots are seated under the lowest free name, and dismissed" with scenarios {
+  with_server(() => {
+    expect send("ann", "bot easy\ndismiss bot1\n").count("! Take a seat first") == 2
+    expect send("ann", "join ann\n").contains("For a rival, type bot easy or bot sharp.\n")
+    expect send("ann", "bot easy\nbot sharp\n") == "bot1 joined.\nbot2 joined.\n"
+    expect send("ann", "who\n") == "In room main: ann, bot1 (easy), bot2 (sharp).\n"
+    expect send("ann", "dismiss bot1\nbot sharp\n") == "bot1 left.\nbot1 joined.\n"
+    for line in ["bot", "bot hard"] {
+      expect send("ann", "{line}\n") == "! Type bot easy, or bot sharp.\n"
+    }
+
+    for name in ["ann", "bot3"] {
+      expect send("ann", "dismiss {name}\n") == "! No bot in this room has that name.\n"
+    }
+
+    expect send("bob", "join bot1\n").ends_with("! Someone in that room has that name.\n")
+    expect send("ann", "who\n") == "In room main: ann, bot2 (sharp), bot1 (sharp).\n"
+    expect not send("bob", "join bob\n").contains("For a rival")
+    expect send("bob", "dismiss bot2\n") == "bot2 left.\n"
+    expect receive("ann") == "bob joined.\nbot2 left.\n"
+  })
+}
+
+test "a person called bot1 isn't a bot, and long names still fit beside one" with scenarios {
+  with_server(() => {
+    seat(["bot1"])
+    expect send("bot1", "bot easy\n") == "bot2 joined.\n"
+    expect send("bot1", "dismiss bot1\n") == "! No bot in this room has that name.\n"
+
+    var screens = ""
+    for letter in ["a", "b", "c", "d"] { screens.add(send(letter, "join {letter.repeat(12)}\n")) }
+    screens.add(send("d", "who\nstart\n"))
+    expect screens.count("In room main: bot1, bot2 (easy), aaaaaaaaaaaa") == 5
+    expect screens.contains("Round 1. The order is bot1, bot2, aaaaaaaaaaaa")
+    expect screens.lines().all(line => line.char_count() <= 80)
+  })
+}
+
+test "a bot that's seated during a round watches it, and can't be dismissed yet" with scenarios {
+  with_server(() => {
+    seat(["ann", "bob"])
+    truth = true_face(start(["ann", "bob"]))
+    expect send("ann", "bot sharp\n") == "bot1 joined.\n"
+    expect send("ann", "dismiss bot1\n") == "! A bot can't be dismissed during a round.\n"
+    wait(1m)
+    expect receive("bob") == "bot1 joined.\n"
+    _ = send("ann", "name {truth.title}\n")
+    expect send("ann", "review bot1\n") == "! Nobody of that name was dealt into the round.\n"
+    expect send("ann", "start\n").contains("The order is bob, bot1, ann.")
+  })
+}
+
+test "a room closes with its last person, bots and all" with scenarios {
+  with_server(() => {
+    seat(["ann"])
+    _ = send("ann", "bot easy\nbot sharp\nstart\nquit\n")
+    expect send("cy", "join cy\n").ends_with("""
+      Welcome, cy. In room main: cy.
+      For a rival, type bot easy or bot sharp.
+      Type start when everyone is here.
+
+      """)
+    wait(5m)
+    expect receive("cy") == ""
+  })
+}

@@ -1,6 +1,6 @@
 // The players who sit together, and what each of them is told. A method returns its messages, and
 // the hall delivers them.
-part privacy
+part bots, privacy
 
 import random
 import ./command { Action, Name }
@@ -9,17 +9,23 @@ import ./grid
 import ./review
 import ./round { Refusal, Round, Seat }
 import ./screen
+import ./strategy { Skill }
 import ./wall { Path }
 
-// Stands for one connection, and is never used again, as a name may be.
+// Stands for one connection or one bot, and is never used again, as a name may be.
 pub type ClientId = distinct Int
 
 pub data Message { to: ClientId, text: Text }
 
 pub type JoinRefusal = name_taken | room_full
 
-// `seat` is none for someone who joined after the latest round was dealt.
-data Member { id: ClientId, name: Name, seat: Seat? = none, wins: Int = 0 }
+data Member {
+  id: ClientId,
+  name: Name,
+  skill: Skill? = none,  // none for a person
+  seat: Seat? = none,    // none for someone who joined after the latest round was dealt
+  wins: Int = 0,
+}
 
 pub type Room {
   name: Name,
@@ -48,7 +54,9 @@ pub type Room {
 
 pub fn Room.new(name: Name, turn_time: Duration) -> Room { Room { name, turn_time } }
 
-pub fn Room.is_empty(self) -> Bool { @members.is_empty() }
+pub fn Room.has_people(self) -> Bool { not @people().is_empty() }
+
+fn Room.people(self) -> List<Member> { @members.filter(member => member.skill is none) }
 
 // Whether this member is still in a round that's under way.
 pub fn Room.is_playing(self, id: ClientId) -> Bool {
@@ -62,7 +70,7 @@ pub fn Room.join(edit self, id: ClientId, name: Name) -> List<Message> fails Joi
 
   // A newcomer has no seat, even if they take the name of a player who left.
   claim if succeeds {
-    @members == old @members + [Member { id, name, seat: none, wins: 0 }]
+    @members == old @members + [Member { id, name, skill: none, seat: none, wins: 0 }]
   }
 
   claim identical(@latest, old @latest)
@@ -71,8 +79,9 @@ pub fn Room.join(edit self, id: ClientId, name: Name) -> List<Message> fails Joi
   if @members.size >= max_players { fail JoinRefusal.room_full }
 
   news = @tell_all("{name} joined.\n")
+  hint = if @members.is_empty() { "For a rival, type bot easy or bot sharp.\n" } else { "" }
   @members.push(Member { id, name })
-  news + tell(id, @roll_call(greeting: "Welcome, {name}. ") + @look(none))
+  news + tell(id, @roll_call(greeting: "Welcome, {name}. ") + hint + @look(none))
 }
 
 pub fn Room.leave(edit self, id: ClientId, now: MonotonicTime) -> List<Message> {
@@ -248,15 +257,13 @@ fn Room.report(self, news: Str) -> List<Message> {
 
 // Tells everyone the news, and what happens next.
 fn Room.announce(self, news: Str) -> List<Message> {
-  @members.map(member => Message {
-    to: member.id,
-    text: news + screen.prompt(@game(), member.seat),
-  })
+  @people()
+    .map(member => Message { to: member.id, text: news + screen.prompt(@game(), member.seat) })
 }
 
 // The same, below each member's own board.
 fn Room.show_boards(self, news: Str) -> List<Message> {
-  @members.map(member => Message { to: member.id, text: screen.board(@game(), member.seat) })
+  @people().map(member => Message { to: member.id, text: screen.board(@game(), member.seat) })
     + @announce(news)
 }
 
@@ -265,7 +272,10 @@ fn Room.roll_call(self, greeting: Str = "") -> Text {
 }
 
 fn Member.label(self) -> Text {
-  if @wins == 0 { @name } else { "{@name} ({@wins.with_noun("win", "wins")})" }
+  var details = List<Text>()
+  if @skill is some(skill) { details.push(skill.name) }
+  if @wins > 0 { details.push(@wins.with_noun("win", "wins")) }
+  if details.is_empty() { @name } else { "{@name} ({details.join(", ")})" }
 }
 
 fn Room.position(self, id: ClientId) -> Int {
@@ -277,5 +287,5 @@ fn tell(id: ClientId, text: Str) -> List<Message> { [Message { to: id, text }] }
 fn refuse(id: ClientId, reason: Str) -> List<Message> { tell(id, "! {reason}\n") }
 
 fn Room.tell_all(self, text: Str) -> List<Message> {
-  @members.map(member => Message { to: member.id, text })
+  @people().map(member => Message { to: member.id, text })
 }

@@ -58,7 +58,7 @@ fn extensions(mosaic: Wall, path: Path) -> List<Path> {
   var found = List<Path>()
   for step in [-columns, -1, 1, columns] {
     next = Spot.of(path.spots[path.spots.size - 1] + step) else continue
-    longer = Path(path.spots + [next]) catch _ { continue }
+    longer = Path(copy path.spots + [next]) catch _ { continue }
     if mosaic.reach(longer) == longer.spots.size { found.push(longer) }
   }
 

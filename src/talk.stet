@@ -44,7 +44,8 @@ fn wait_for_join(edit connection: listener.Connection) -> Guest? {
       :join(player, name) => {
         if join(edit connection, player, name) is some(guest) { return guest }
       }
-      :act(_) => connection.send("! Take a seat first, with join NAME.\n")
+      :seat_bot(_) | :dismiss(_) | :act(_) =>
+        connection.send("! Take a seat first, with join NAME.\n")
       :help => connection.send(command.help)
       :quit => return none
       :blank => {}
@@ -86,6 +87,9 @@ fn serve_guest(edit connection: listener.Connection, guest: Guest) {
 
     match understand(edit connection, line) else continue {
       :join(_, _) => connection.send("! You already have a seat.\n")
+      :seat_bot(skill) =>
+        shared_state.change(Shared, (state, tx) => state.seat_bot(edit tx, id, skill))
+      :dismiss(bot) => shared_state.change(Shared, (state, tx) => state.dismiss(edit tx, id, bot))
       :act(action) => shared_state.change(Shared, (state, tx) => state.act(edit tx, id, action))
       :help => connection.send(command.help)
       :quit => return connection.send("Bye.\n")
