@@ -1,5 +1,9 @@
 // A room's computer players. A bot is a member like any other, but it's sent no messages.
+// This file only says which move is due. The hall then makes it by Room.act, as it would a
+// person's.
 part of room
+
+const wipe_delay = 3s
 
 // `id` is for the bot, and `asker` is the person who wants one.
 pub fn Room.seat_bot(edit self, asker: ClientId, id: ClientId, skill: Skill) -> List<Message> {
@@ -46,3 +50,39 @@ pub fn Room.dismiss(edit self, asker: ClientId, name: Name, now: MonotonicTime) 
 }
 
 fn Member.is_bot_called(self, name: Name) -> Bool { @skill is not none and @name == name }
+
+// When a bot will next move.
+data Plan { due: MonotonicTime, bot: ClientId, skill: Skill, seat: Seat }
+
+pub data BotMove { bot: ClientId, action: Action }
+
+pub fn Room.has_due_move(self, now: MonotonicTime) -> Bool {
+  @next_plan() is some(plan) and plan.due <= now
+}
+
+pub fn Room.due_move(self, now: MonotonicTime) -> BotMove? {
+  plan = try @next_plan()
+  if now < plan.due { return none }
+  BotMove { bot: plan.bot, action: plan.action(@game()) }
+}
+
+fn Room.next_plan(self) -> Plan? {
+  @members.filter_map(member => @plan_wipe(member)).min_by(plan => plan.due)
+}
+
+fn Room.plan_wipe(self, member: Member) -> Plan? {
+  (skill, seat) = (try member.skill, try member.seat)
+  if @game().phase != :turn(seat) or @game().wall.is_all_shown() { return none }
+  Plan { due: @turn_began + wipe_delay, bot: member.id, skill, seat }
+}
+
+fn Plan.action(self, game: Round) -> Action {
+  faces = game.view(@seat).remaining
+  :wipe(strategy.choose_wipe(@skill, game.wall, faces) else panic("a tile is still hidden"))
+}
+
+fn Room.is_bots_turn(self) -> Bool {
+  @members.any(member => {
+    member.skill is not none and member.seat is some(seat) and @game().phase == :turn(seat)
+  })
+}

@@ -7,6 +7,7 @@ import ./room { ClientId, JoinRefusal, Message, Room }
 import ./strategy { Skill }
 
 const max_outbox_size = 128 << 10  // A client that falls further behind is disconnected.
+const tick = 250ms                 // well within the second by which a bot may be late
 const output_added = tasks.Notify.new()
 
 pub shared port Shared = SharedState<Hall>
@@ -77,24 +78,33 @@ pub fn Hall.act(edit self, edit tx: Tx, id: ClientId, action: Action) {
 
 // Runs in the background until the server stops. A panic in one room leaves the others running.
 pub fn keep_time() {
-  while tasks.sleep(1s) is :woke {
+  while tasks.sleep(tick) is :woke {
     for name in shared_state.read(Shared, state => state.overdue_rooms(Clock.monotonic())) {
       tasks.isolated(() => {
-        shared_state.change(Shared, (state, tx) => state.end_overdue_turn(edit tx, name))
+        shared_state.change(Shared, (state, tx) => state.catch_up(edit tx, name))
       }) catch why {
-        Log.line("couldn't end a turn in room {name}: {why}")
+        Log.line("couldn't keep time in room {name}: {why}")
       }
+
+      if not tasks.yield_now() { return }  // People's commands go between the rooms.
     }
   }
 }
 
 fn Hall.overdue_rooms(self, now: MonotonicTime) -> List<Name> {
-  @rooms.keys_where((_, each) => each.is_overdue(now))
+  @rooms.keys_where((_, each) => each.is_overdue(now) or each.has_due_move(now))
 }
 
-fn Hall.end_overdue_turn(edit self, edit tx: Tx, name: Name) {
+// Makes the bots' moves that are due, and then ends a person's turn if it has run out.
+fn Hall.catch_up(edit self, edit tx: Tx, name: Name) {
   edit overdue = @rooms.get_to_edit(name) else return  // Everyone may have left since.
-  messages = overdue.end_overdue_turn(Clock.monotonic())
+  now = Clock.monotonic()
+  var messages = List<Message>()
+  while overdue.due_move(now) is some(move) {
+    messages.append(overdue.act(move.bot, move.action, now, fresh_seed()))
+  }
+
+  messages.append(overdue.end_overdue_turn(now))
   @deliver(edit tx, messages)
 }
 

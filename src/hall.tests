@@ -19,6 +19,6 @@ test "nothing is kept of a room once everyone has left" {
   if each(false, true) { state.seat_bot(edit tx, id, :sharp) }
   state.act(edit tx, id, :start)
   state.leave(edit tx, id)
-  state.end_overdue_turn(edit tx, "attic")
+  state.catch_up(edit tx, "attic")
   expect state.rooms.is_empty() and state.clients.is_empty()
 }

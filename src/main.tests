@@ -663,3 +663,59 @@ test "a room closes with its last person, bots and all" with scenarios {
     expect receive("cy") == ""
   })
 }
+
+// Something that a player read, and when, in milliseconds. A read ends a little after the text
+// arrives, so src/room.tests has the exact times.
+data Heard { text: Text, at: Int }
+
+// Sends `text`, and reads until `wanted` has arrived.
+fn await(connection: Str, text: Str, wanted: Str) -> Heard {
+  reply = scenarios.write_bytes_until(connection, text, 1m, it => it.bytes().contains(wanted))
+  heard = Heard { text: reply.bytes().utf8_lossy(), at: checkpoint().at }
+  expect heard.text.contains(wanted)
+  heard
+}
+
+test "an easy bot wipes where its faces first differ, three seconds into its turn" with scenarios {
+  with_server(() => {
+    seat(["ann", "bob"])  // bob is only there to tell which face is true.
+    _ = send("ann", "bot easy\n")
+    truth = true_face(start(["ann", "bob"]))
+    _ = send("bob", "quit\n")
+    _ = receive("ann")
+    began = checkpoint().at
+    _ = send("ann", "wipe a1\n")
+    move = await("ann", "", "Your turn.")
+    expect 3000 <= move.at - began <= 4000
+    expect send("ann", "dismiss bot1\n") == "! A bot can't be dismissed during a round.\n"
+    expect send("ann", "review bot1\n") == "! There's a review once a round is over.\n"
+
+    _ = send("ann", "name {truth.title}\n")
+    held = faces(send("ann", "review bot1\n"))
+    expect held.has(truth)
+    spot = first_difference(held.filter(face => face.tile(0) == truth.tile(0)))
+    expect held.size == 8 and move.text.contains("\nbot1 uncovered {spot_name(spot)}.\n")
+    expect send("ann", "review cy\n").starts_with("! ")
+
+    began_again = checkpoint().at
+    expect send("ann", "start\n").contains("Round 2. The order is bot1, ann.")
+    expect 3000 <= await("ann", "", "bot1 uncovered").at - began_again <= 4000
+  })
+}
+
+test "the turn clock never runs out on a bot, which plays on when every person is out"
+    with scenarios {
+  with_turn_time(1s, () => {
+    seat(["ann"])
+    began = checkpoint().at
+    _ = send("ann", "bot easy\nstart\n")
+    var last = await("ann", "", "ann ran out of time again, and is out.\n")
+    expect last.text.count("ran out of time") == 2 and last.text.count("bot1 uncovered") == 1
+    for wipes in 2..7 {
+      next = await("ann", "", "You're out of this round.\n")
+      expect next.text.count("bot1 uncovered") == 1 and not next.text.contains("ran out of time")
+      expect next.at - began >= 2 * 1000 + wipes * 3000 and next.at - last.at <= 4000
+      last = next
+    }
+  })
+}

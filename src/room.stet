@@ -193,13 +193,19 @@ fn Room.name_face(edit self, member: Member, name: Str, now: MonotonicTime) -> L
   @report("")
 }
 
+// The clock never runs out on a bot.
 pub fn Room.is_overdue(self, now: MonotonicTime) -> Bool {
-  @is_in_round() and now - @turn_began >= @turn_time
+  @is_in_round() and now - @turn_began >= @turn_time and not @is_bots_turn()
 }
 
 pub fn Room.end_overdue_turn(edit self, now: MonotonicTime) -> List<Message> {
   claim @members == old @members
   claim if now - old @turn_began < old @turn_time { identical(self, old self) }
+  claim before Round.miss_turn(_, seat) {
+    every member in old @members {
+      if member.seat == seat { member.skill is none }
+    }
+  }
 
   if not @is_overdue(now) { return [] }
   :turn(seat) = @game().phase else panic("a round is under way")

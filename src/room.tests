@@ -51,3 +51,34 @@ test "whatever people do, during a round nobody hears of a face that isn't on th
     }
   }
 }
+
+const ann = ClientId(0)
+
+// ann and then the bots, whose ids count from 1, in a round that began at `began`.
+fn dealt_with_bots(skills: [Skill], began: MonotonicTime, seed: u64 = 1) -> Room {
+  var room = Room("main", 1s)
+  _ = room.join(ann, "ann")
+  for at, skill in skills { _ = room.seat_bot(ann, ClientId(at + 1), skill) }
+  _ = room.act(ann, :start, began, seed)
+  room
+}
+
+test "a bot's wipe falls due three seconds after its turn begins, however that happens" {
+  began = Clock.monotonic()
+  var room = dealt_with_bots([each(Skill.all)], began)
+  expect room.due_move(began + 1h) is none
+
+  passed = began + 10s
+  wrong = room.game().view(0).remaining.filter(face => not room.game().view(1).remaining.has(face))
+  _ = match each("wipe", "wrong name", "leave", "time") {
+    "wipe" => room.act(ann, :wipe(Path([0])), passed, 0)
+    "wrong name" => room.act(ann, :name_face(wrong[0].name), passed, 0)
+    "leave" => room.leave(ann, passed)
+    else => room.end_overdue_turn(passed)
+  }
+
+  _ = room.join(ClientId(9), "cy")
+  expect room.due_move(passed + 3s - 1us) is none
+  expect room.due_move(passed + 3s) is some(BotMove { action: :wipe(_), .. })
+  expect not room.is_overdue(passed + 1h)
+}

@@ -9,7 +9,7 @@ pub type Skill = easy | sharp
 // Returns none if every tile has been shown, since no wipe is legal then.
 pub fn choose_wipe(skill: Skill, mosaic: Wall, faces: [Face]) -> Path? {
   proved require every face in faces { agrees(mosaic, face.portrait) }
-  claim (result is none) == mosaic.shown.all(tile => tile is not none)
+  claim (result is none) == mosaic.is_all_shown()
   claim if result is some(path) { mosaic.shown[path.spots[0]] is none }
 
   telling = telling_spots(faces)

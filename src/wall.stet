@@ -52,6 +52,8 @@ pub fn Wall.plaster(edit rng: Rng) -> Wall {
   Wall { grout, shown: [none; tile_count] }
 }
 
+pub fn Wall.is_all_shown(self) -> Bool { @shown.all(tile => tile is not none) }
+
 // How many spots of the path the sponge cleans. It clogs at the first whose grout doesn't fit.
 pub fn Wall.reach(self, path: Path) -> Size {
   claim result <= path.spots.size
