@@ -51,8 +51,11 @@ pub fn Room.dismiss(edit self, asker: ClientId, name: Name, now: MonotonicTime) 
 
 fn Member.is_bot_called(self, name: Name) -> Bool { @skill is not none and @name == name }
 
-// When a bot will next move.
-data Plan { due: MonotonicTime, bot: ClientId, skill: Skill, seat: Seat }
+// In the order that they go in when they fall due together.
+type Deed = name_face | wipe
+
+// Something that a bot will do, unless another move comes first.
+data Plan { due: MonotonicTime, deed: Deed, bot: ClientId, skill: Skill, seat: Seat }
 
 pub data BotMove { bot: ClientId, action: Action }
 
@@ -60,25 +63,47 @@ pub fn Room.has_due_move(self, now: MonotonicTime) -> Bool {
   @next_plan() is some(plan) and plan.due <= now
 }
 
+// The move that has been due for longest.
 pub fn Room.due_move(self, now: MonotonicTime) -> BotMove? {
   plan = try @next_plan()
   if now < plan.due { return none }
   BotMove { bot: plan.bot, action: plan.action(@game()) }
 }
 
+// Plans are worked out afresh from the round, so none can outlive it or the bot.
 fn Room.next_plan(self) -> Plan? {
-  @members.filter_map(member => @plan_wipe(member)).min_by(plan => plan.due)
+  @members.flat_map(member => @plans(member)).min_by(plan => (plan.due, Int(plan.deed), plan.seat))
 }
 
-fn Room.plan_wipe(self, member: Member) -> Plan? {
-  (skill, seat) = (try member.skill, try member.seat)
-  if @game().phase != :turn(seat) or @game().wall.is_all_shown() { return none }
-  Plan { due: @turn_began + wipe_delay, bot: member.id, skill, seat }
+fn Room.plans(self, member: Member) -> List<Plan> {
+  (some(skill), some(seat)) = (member.skill, member.seat) else return []
+  if not @is_in_round() or not @game().is_playing(seat) { return [] }
+
+  var found = List<Plan>()
+  if @sure_since[seat] is some(since) {
+    found.push(Plan {
+      due: since + skill.naming_delay,
+      deed: :name_face,
+      bot: member.id,
+      skill,
+      seat,
+    })
+  }
+
+  if @game().phase == :turn(seat) and not @game().wall.is_all_shown() {
+    found.push(Plan { due: @turn_began + wipe_delay, deed: :wipe, bot: member.id, skill, seat })
+  }
+
+  found
 }
 
 fn Plan.action(self, game: Round) -> Action {
   faces = game.view(@seat).remaining
-  :wipe(strategy.choose_wipe(@skill, game.wall, faces) else panic("a tile is still hidden"))
+  match @deed {
+    :name_face => :name_face(faces[0].name)
+    :wipe =>
+      :wipe(strategy.choose_wipe(@skill, game.wall, faces) else panic("a tile is still hidden"))
+  }
 }
 
 fn Room.is_bots_turn(self) -> Bool {

@@ -35,6 +35,10 @@ pub const help = """
   It clogs at the first tile that doesn't fit, and smears a layer onto that tile
   and the rest of its path, in your rivals' way. Clean tiles are free to cross.
 
+  A bot sees only what you would in its seat. It wipes 3 seconds into its turn:
+  one tile if it's easy, or its best path if it's sharp. It never guesses, and
+  names its last face after 20 seconds if easy, or 5 if sharp.
+
     join NAME [ROOM]  take a seat, in the room "main" unless you give another
     bot easy          seat a computer player, or a better one with bot sharp
     dismiss NAME      make a bot leave, between rounds

@@ -719,3 +719,30 @@ test "the turn clock never runs out on a bot, which plays on when every person i
     }
   })
 }
+
+test "a bot wins at its own pace after the wipe that leaves it one face" with scenarios {
+  (skill, delay) = each(("easy", 20_000), ("sharp", 5000))
+  with_turn_time(1s, () => {
+    seat(["ann"])
+    _ = send("ann", "bot {skill}\n")
+    for wins in ["1 win", "2 wins"] {
+      var earliest = checkpoint().at, wipes = List<(Int, Int)>()
+      var heard = await("ann", "start\n", "\n")
+      while not heard.text.contains("and wins!") {
+        if heard.text.contains("bot1 uncovered") {
+          earliest += 3000
+          wipes.push((earliest, heard.at))
+        }
+
+        if heard.text.contains("ann ran out of time") { earliest += 1000 }
+        heard = await("ann", "", "\n")
+      }
+
+      expect heard.text.contains("bot1 named ") and heard.text.contains("bot1 ({skill}, {wins})")
+      rows = heard.text.lines().filter(line => line.contains(" bot1 ") and line.ends_with(" left"))
+      sure = rows.find_where(row => row.ends_with(", 1 left")) else panic("the bot guessed")
+      (sure_from, sure_by) = wipes[sure]
+      expect sure_from + delay <= heard.at <= sure_by + delay + 1000
+    }
+  })
+}

@@ -34,6 +34,9 @@ pub type Room {
   rounds_dealt: Int = 0,
   turn_time: Duration,
   turn_began: MonotonicTime = MonotonicTime.distant_past(),
+
+  // For each seat, when it came down to one face. That's as secret as the seat's shortlist.
+  sure_since: List<MonotonicTime?> = [],
 }
   claim @members.size <= 6
   claim every i in 0..@members.size, j in 0..i {
@@ -175,7 +178,14 @@ fn Room.wipe(edit self, member: Member, path: Path, now: MonotonicTime) -> List<
   reach = @game().wall.reach(path)
   @game().wipe(seat, path)
   @turn_began = now
+  note_who_is_sure(edit @sure_since, @game(), now)
   @show_boards("{member.name} {screen.stroke(path, reach)}.\n")
+}
+
+fn note_who_is_sure(edit sure_since: List<MonotonicTime?>, game: Round, now: MonotonicTime) {
+  for seat in 0..sure_since.size {
+    if sure_since[seat] is none and game.is_sure(seat) { sure_since[seat] = now }
+  }
 }
 
 // Rivals aren't told which wrong face was named, since it's part of a private shortlist.
@@ -237,6 +247,7 @@ fn Room.deal(edit self, now: MonotonicTime, seed: u64) -> List<Message> {
   names = assign_seats(edit @members)
   var rng = random.new(seed)
   @latest = Round.deal(edit rng, names)
+  @sure_since = List.filled(names.size, none)
   @rounds_dealt += 1
   @turn_began = now
   @show_boards(screen.opening(@rounds_dealt, names, @turn_time))

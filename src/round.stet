@@ -165,6 +165,9 @@ pub fn Round.view(self, seat: Seat) -> View {
   }
 }
 
+// Whether this player has just one face left.
+pub fn Round.is_sure(self, seat: Seat) -> Bool { count_remaining(@players[seat], @wall) == 1 }
+
 pub data Ending { truth: Face, players: List<Player>, wipes: List<Wipe> }
 
 pub fn Round.ending(self) -> Ending? {

@@ -4,7 +4,11 @@ import ./gallery { Face }
 import ./grid { Spot, columns, tile_count }
 import ./wall { Path, Wall, agrees }
 
-pub type Skill = easy | sharp
+// `naming_delay` is how long a bot waits to name its last face.
+pub table Skill | naming_delay: Duration {
+  easy          | 20s
+  sharp         | 5s
+}
 
 // Returns none if every tile has been shown, since no wipe is legal then.
 pub fn choose_wipe(skill: Skill, mosaic: Wall, faces: [Face]) -> Path? {
