@@ -49,6 +49,17 @@ pub fn Room.dismiss(edit self, asker: ClientId, name: Name, now: MonotonicTime) 
   @leave(bot.id, now)
 }
 
+// Deals move the line along, so only the ids tell who was seated last.
+fn Room.newest_bot(self) -> ClientId? {
+  claim (result is none) == @members.all(member => member.skill is none)
+  claim if result is some(id) {
+    @members.any(member => member.id == id and member.skill is not none)
+      and @members.all(member => member.skill is none or Int(member.id) <= Int(id))
+  }
+
+  @members.filter(member => member.skill is not none).max_by(bot => Int(bot.id))?.id
+}
+
 fn Member.is_bot_called(self, name: Name) -> Bool { @skill is not none and @name == name }
 
 // In the order that they go in when they fall due together.

@@ -37,7 +37,8 @@ pub const help = """
 
   A bot sees only what you would in its seat. It wipes 3 seconds into its turn:
   one tile if it's easy, or its best path if it's sharp. It never guesses, and
-  names its last face after 20 seconds if easy, or 5 if sharp.
+  names its last face after 20 seconds if easy, or 5 if sharp. In a full room,
+  the newest bot gives up its seat to a person.
 
     join NAME [ROOM]  take a seat, in the room "main" unless you give another
     bot easy          seat a computer player, or a better one with bot sharp

@@ -39,7 +39,7 @@ pub fn output_signal(id: ClientId) -> tasks.Notify { output_added.derive(Int(id)
 // Seats a player, and opens the room if nobody is in it.
 pub fn Hall.join(edit self, edit tx: Tx, player: Name, name: Name) -> ClientId fails JoinRefusal {
   id = ClientId(@clients_ever)
-  messages = @rooms.get_or_insert(name, Room(name, @turn_time)).join(id, player)
+  messages = @rooms.get_or_insert(name, Room(name, @turn_time)).join(id, player, Clock.monotonic())
   @clients_ever += 1
   @clients.put(id, Client { room: name })
   @deliver(edit tx, messages)

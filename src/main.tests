@@ -669,8 +669,8 @@ test "a room closes with its last person, bots and all" with scenarios {
 data Heard { text: Text, at: Int }
 
 // Sends `text`, and reads until `wanted` has arrived.
-fn await(connection: Str, text: Str, wanted: Str) -> Heard {
-  reply = scenarios.write_bytes_until(connection, text, 1m, it => it.bytes().contains(wanted))
+fn await(connection: Str, text: Str, wanted: Str, timeout: Duration = 1m) -> Heard {
+  reply = scenarios.write_bytes_until(connection, text, timeout, it => it.bytes().contains(wanted))
   heard = Heard { text: reply.bytes().utf8_lossy(), at: checkpoint().at }
   expect heard.text.contains(wanted)
   heard
@@ -744,5 +744,50 @@ test "a bot wins at its own pace after the wipe that leaves it one face" with sc
       (sure_from, sure_by) = wipes[sure]
       expect sure_from + delay <= heard.at <= sure_by + delay + 1000
     }
+  })
+}
+
+test "a person takes the newest bot's place in a full room, even during its turn" with scenarios {
+  with_server(() => {
+    seat(["ann"])
+    expect send("ann", "bot easy\n".repeat(6)).ends_with("bot5 joined.\n! This room is full.\n")
+    _ = send("ann", "start\nwipe a1\n")
+    expect send("bob", "join ann\n").ends_with("! Someone in that room has that name.\n")
+    expect send("ann", "who\n").count("(easy)") == 5
+
+    _ = await("ann", "", "Waiting for bot5 to wipe.")
+    screen = send("bob", "join bob\n")
+    expect faces(screen).is_empty() and screen.ends_with("You'll be dealt into the next round.\n")
+    news = receive("ann").lines()
+    expect news is ["bot5 left.", prompt, "bob joined."] and prompt.starts_with("Your turn.")
+
+    rest = await("ann", "", "Type start for another round.", timeout: 10m).text
+    expect not rest.contains("bot5 named") and not rest.contains("bot5 uncovered")
+    expect faces(send("ann", "review bot5\n")).size == 8
+    expect send("ann", "review bob\n") == "! Nobody of that name was dealt into the round.\n"
+  })
+}
+
+test "the newest bot makes way, whatever its name or its place in line" with scenarios {
+  with_server(() => {
+    seat(["ann"])
+    _ = send("ann", "bot sharp\n".repeat(5) + "dismiss bot2\nbot sharp\n")
+    for _ in 0..2 { _ = await("ann", "start\n", "and wins!", timeout: 10m) }
+    expect send("ann", "who\n").contains(", ann.")
+    seat(["bob"])
+    expect receive("ann") == "bot2 left.\nbob joined.\n"
+    seat(["cy"])
+    expect receive("ann") == "bot5 left.\ncy joined.\n"
+  })
+}
+
+test "of eight who each join and seat bots at once, six people get a seat" with scenarios {
+  with_server(() => {
+    replies = simulate(
+      only: [],
+      () => tasks.map_index(8, i => send("p{i}", "join p{i}\nbot easy\nbot sharp\n")),
+    )
+    expect replies.count(reply => reply.contains("Welcome")) == 6
+    expect replies.count(reply => reply.contains("That room is full")) == 2
   })
 }

@@ -38,17 +38,23 @@ pub fn joining_keeps_secrets(
   viewer: ClientId,
   id: ClientId,
   name: Name,
+  now: MonotonicTime,
 ) -> ProofOnly<Bool> fails nothing {
   proved require look_alike(a, b, viewer) and a.is_in_round()
   claim result
 
-  (sent_a, refusal_a) = try_join(edit a, id, name)
-  (sent_b, refusal_b) = try_join(edit b, id, name)
+  (sent_a, refusal_a) = try_join(edit a, id, name, now)
+  (sent_b, refusal_b) = try_join(edit b, id, name, now)
   proof_only(refusal_a == refusal_b and still_alike(a, b, sent_a, sent_b, viewer))
 }
 
-fn try_join(edit room: Room, id: ClientId, name: Name) -> (List<Message>, JoinRefusal?) {
-  (room.join(id, name) catch refusal { return ([], refusal) }, none)
+fn try_join(
+  edit room: Room,
+  id: ClientId,
+  name: Name,
+  now: MonotonicTime,
+) -> (List<Message>, JoinRefusal?) {
+  (room.join(id, name, now) catch refusal { return ([], refusal) }, none)
 }
 
 pub fn leaving_keeps_secrets(

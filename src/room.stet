@@ -12,7 +12,8 @@ import ./screen
 import ./strategy { Skill }
 import ./wall { Path }
 
-// Stands for one connection or one bot, and is never used again, as a name may be.
+// Stands for one connection or one bot. Each is higher than the last, so it's never used again, as
+// a name may be.
 pub type ClientId = distinct Int
 
 pub data Message { to: ClientId, text: Text }
@@ -66,22 +67,41 @@ pub fn Room.is_playing(self, id: ClientId) -> Bool {
   @members[@position(id)].seat is some(seat) and @is_in_round() and @game().is_playing(seat)
 }
 
-pub fn Room.join(edit self, id: ClientId, name: Name) -> List<Message> fails JoinRefusal {
+// Seats a person. If the room is full, its newest bot leaves first.
+pub fn Room.join(edit self, id: ClientId, name: Name, now: MonotonicTime) -> List<Message>
+    fails JoinRefusal {
   require @members.all(member => member.id != id)
-  claim succeeds == (old @members.size < 6 and (old @members).all(member => member.name != name))
+  claim succeeds
+    == ((old @members.size < 6 or (old @members).any(member => member.skill is not none))
+      and (old @members).all(member => member.name != name))
   claim if fails { identical(self, old self) }
 
   // A newcomer has no seat, even if they take the name of a player who left.
-  claim if succeeds {
-    @members == old @members + [Member { id, name, skill: none, seat: none, wins: 0 }]
+  spec newcomer = Member { id, name, skill: none, seat: none, wins: 0 }
+  claim if succeeds and old @members.size < 6 {
+    @members == old @members + [newcomer] and identical(@latest, old @latest)
   }
 
-  claim identical(@latest, old @latest)
+  // Only the newest bot makes way, and it goes as any leaver does.
+  claim if succeeds and old @members.size == 6 {
+    (old self).newest_bot() is some(bot)
+      and @members == (old @members).filter(member => member.id != bot) + [newcomer]
+  }
+
+  claim before Room.leave(_, leaver, _) {
+    old @members.size == 6 and (old self).newest_bot() == leaver
+  }
+
+  claim Round.wipe never called and Round.name_face never called and Round.miss_turn never called
 
   if @members.any(member => member.name == name) { fail JoinRefusal.name_taken }
-  if @members.size >= max_players { fail JoinRefusal.room_full }
 
-  news = @tell_all("{name} joined.\n")
+  var news = List<Message>()
+  if @members.size >= max_players {
+    news = @leave(@newest_bot() else fail JoinRefusal.room_full, now)
+  }
+
+  news.append(@tell_all("{name} joined.\n"))
   hint = if @members.is_empty() { "For a rival, type bot easy or bot sharp.\n" } else { "" }
   @members.push(Member { id, name })
   news + tell(id, @roll_call(greeting: "Welcome, {name}. ") + hint + @look(none))

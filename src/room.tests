@@ -13,7 +13,7 @@ fn Room.shortlist_names(self, id: ClientId) -> List<Text> {
 // A visitor who isn't in the room tries to join it instead.
 fn Room.take_step(edit self, id: ClientId, step: Step, now: MonotonicTime) -> List<Message> {
   if not @members.any(member => member.id == id) {
-    return @join(id, "p{Int(id)}") catch _ { [] }
+    return @join(id, "p{Int(id)}", now) catch _ { [] }
   }
 
   action: Action = match step {
@@ -35,7 +35,7 @@ test "whatever people do, during a round nobody hears of a face that isn't on th
 ) {
   var room = Room("main", 2m)
   now = Clock.monotonic()
-  for id in 0..3 { _ = room.join(ClientId(id), "p{id}") }
+  for id in 0..3 { _ = room.join(ClientId(id), "p{id}", now) }
   _ = room.act(ClientId(0), :start, now, 99)
 
   for (visitor, step) in steps {
@@ -57,7 +57,7 @@ const ann = ClientId(0)
 // ann and then the bots, whose ids count from 1, in a round that began at `began`.
 fn dealt_with_bots(skills: [Skill], began: MonotonicTime, seed: u64 = 1) -> Room {
   var room = Room("main", 1s)
-  _ = room.join(ann, "ann")
+  _ = room.join(ann, "ann", began)
   for at, skill in skills { _ = room.seat_bot(ann, ClientId(at + 1), skill) }
   _ = room.act(ann, :start, began, seed)
   room
@@ -77,7 +77,7 @@ test "a bot's wipe falls due three seconds after its turn begins, however that h
     else => room.end_overdue_turn(passed)
   }
 
-  _ = room.join(ClientId(9), "cy")
+  _ = room.join(ClientId(9), "cy", passed + 1s)
   expect room.due_move(passed + 3s - 1us) is none
   expect room.due_move(passed + 3s) is some(BotMove { action: :wipe(_), .. })
   expect not room.is_overdue(passed + 1h)
@@ -103,7 +103,7 @@ test "a bot waits at a bare wall, and nothing restarts its wait to name the face
   room.wipe_until(sure_at, game => game.view(1).remaining.size == 1)
   room.wipe_until(sure_at + 1s, game => game.wall.is_all_shown())
   _ = room.end_overdue_turn(sure_at + 2s)
-  _ = room.join(ClientId(9), "cy")
+  _ = room.join(ClientId(9), "cy", sure_at + 2s)
   _ = room.leave(ann, sure_at + 3s)
 
   expect room.game().phase == :turn(1) and room.due_move(sure_at + delay - 1us) is none
