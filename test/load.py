@@ -1,9 +1,10 @@
 #!/usr/bin/env python3
 """Plays the built server over real sockets: many full rooms at once, each with the longest round
-that there can be, and then many rounds on one connection."""
+that there can be, as many rooms of sharp bots, and then many rounds on one connection."""
 import os
 import socket
 import subprocess
+import time
 from concurrent.futures import ThreadPoolExecutor
 
 PORT = int(os.environ["PORT"])
@@ -48,13 +49,17 @@ def drawings(lines):
     }
 
 
+def spot_name(spot):
+    return f"{'ABCDEFG'[spot % 7]}{spot // 7 + 1}"
+
+
 def play_longest_round(players):
     players[0].send("start")
     dealt = [drawings(player.read_through(*PROMPTS)) for player in players]
     assert all(len(pictures) == 9 for pictures in dealt)
 
     for spot in range(70):
-        players[spot % SEATS].send(f"wipe {'ABCDEFG'[spot % 7]}{spot // 7 + 1}")
+        players[spot % SEATS].send(f"wipe {spot_name(spot)}")
         screens = [player.read_through(*PROMPTS) for player in players]
         assert all(len(line) <= 80 for screen in screens for line in screen), screens
 
@@ -70,6 +75,38 @@ def play_longest_round(players):
         ending = player.read_through(*PROMPTS)
         assert f"{players[-1].name} named {name}, and wins!" in ending
         assert sum(line.count("x") for line in ending if line.endswith(" left")) == 7 * SEATS
+
+
+def watch_bots(host):
+    """Starts a round against five sharp bots, and leaves it to them after one wipe."""
+    for _ in range(SEATS - 1):
+        host.send("bot sharp")
+    host.send("start")
+    host.read_through(*PROMPTS)
+    began = time.monotonic()
+    host.send("wipe a1")
+    host.read_through(*PROMPTS)
+
+    # A bot may win before the last one's turn, but not before the second's.
+    for seat in (1, 2):
+        host.read_through(f"bot{seat} uncovered")
+        assert 3 * seat <= time.monotonic() - began <= 4 * seat
+    while host.read_through("Your turn.", "Type start")[-1].startswith("Your turn."):
+        for spot in range(70):  # The first that's legal ends the turn, and the rest are refused.
+            host.send(f"wipe {spot_name(spot)}")
+    host.send("review bot5")
+    assert len(drawings(host.read_through("Left at the end"))) == 8
+
+
+def time_replies(player, until):
+    delays = []
+    while not until():
+        began = time.monotonic()
+        player.send("who")
+        player.read_through("In room")
+        delays.append(time.monotonic() - began)
+        time.sleep(0.002)
+    return sorted(delays)
 
 
 def play_many_rounds(player):
@@ -91,6 +128,16 @@ try:
             player.close()
 
     loner = Player("loner", "attic")
+    hosts = [Player("host", f"b{room}") for room in range(ROOMS)]
+    with ThreadPoolExecutor(ROOMS) as pool:
+        rounds = [pool.submit(watch_bots, host) for host in hosts]
+        delays = time_replies(loner, until=lambda: all(each.done() for each in rounds))
+    for each, host in zip(rounds, hosts):
+        each.result()
+        host.close()
+    print(f"among bots, the slowest of {len(delays)} replies took {delays[-1] * 1000:.1f} ms")
+    assert delays[len(delays) * 99 // 100] < 0.1 and delays[-1] < 0.5
+
     play_many_rounds(loner)
     server.terminate()
     loner.read_through("The server is shutting down.")
