@@ -186,3 +186,95 @@ test "looking and wiping don't hold up a bot that's sure" {
   expect not room.move_bots(now + 5s - 1us).contains("named")
   expect room.move_bots(now + 5s).contains("In room main: ann, bot1 (sharp, 1 win).")
 }
+
+type Tenths = Int where 0 <= it <= 60
+type Happening = visit(Visitor, Step) | seat_bot(Skill) | dismiss(Pick) | pass(Tenths)
+type Happenings = List<Happening> where it.size <= 40
+
+// The bots' clocks, as someone who could see every screen would keep them from the ticket's words.
+data Timekeeper {
+  turn: (Int, Int)? = none,
+  turn_began: MonotonicTime,
+  sure: Map<Text, MonotonicTime> = Map(),
+}
+
+fn Timekeeper.observe(edit self, room: Room, now: MonotonicTime) {
+  if not room.is_in_round() {
+    self = Timekeeper { turn_began: now }
+    return
+  }
+
+  :turn(wiper) = room.game().phase else panic("a round is under way")
+  turn = (Int(wiper), room.game().wall.shown.count(tile => tile is not none))
+  if @turn != turn { (@turn, @turn_began) = (turn, now) }
+  for member in room.members {
+    seat = member.seat else continue
+    if room.game().view(seat).remaining.size == 1 { _ = @sure.get_or_insert(member.name, now) }
+  }
+}
+
+// The id of the bot that should move, and whether it should name the face.
+fn Timekeeper.due(self, room: Room, now: MonotonicTime) -> (ClientId, Bool)? {
+  (wiper, shown) = try @turn
+  var namings = List<(MonotonicTime, ClientId, Bool)>(), wipes = copy namings
+  for member in room.members {
+    (some(skill), some(seat)) = (member.skill, member.seat) else continue
+    if @sure.get(member.name) is some(since) {
+      namings.push((since + if skill == :sharp { 5s } else { 20s }, member.id, true))
+    }
+
+    if seat == wiper and shown < 70 { wipes.push((@turn_began + 3s, member.id, false)) }
+  }
+
+  (namings + wipes)
+    .filter(move => move.0 <= now)
+    .min_by(move => move.0)
+    .map(move => (move.1, move.2))
+}
+
+fn Room.run_clock(edit self, edit keeper: Timekeeper, now: MonotonicTime) {
+  keeper.observe(self, now)
+  while @due_move(now) is some(move) {
+    expect keeper.due(self, now) == (move.bot, move.action is :name_face(_))
+    expect @act(move.bot, move.action, now, 0).all(message => message.to != move.bot)
+    expect @is_in_round() == (move.action is :wipe(_))
+    keeper.observe(self, now)
+  }
+
+  expect keeper.due(self, now) is none
+}
+
+test "whoever comes and goes, bots move on time, are never refused, and finish the round" (
+  skills: (Skill, Skill),
+  seed: u64,
+  happenings: Happenings,
+) {
+  var now = Clock.monotonic()
+  var room = dealt_with_bots([skills.0, skills.1], now, seed)
+  var keeper = Timekeeper { turn_began: now }
+  room.run_clock(edit keeper, now)
+  _ = room.act(ann, :wipe(Path([23])), now, 0)
+  room.run_clock(edit keeper, now)
+
+  for at, happening in happenings {
+    match happening {
+      :visit(_, :wait) => _ = room.end_overdue_turn(now)
+      :visit(visitor, step) => _ = room.take_step(ClientId(100 + visitor), step, now)
+      :seat_bot(skill) => _ = room.seat_bot(ann, ClientId(10 + at), skill)
+      :dismiss(number) => _ = room.dismiss(ann, "bot{number}", now)
+      :pass(tenths) => now += 100ms * tenths
+    }
+
+    room.run_clock(edit keeper, now)
+  }
+
+  // With nobody typing, even 70 wipes and every person's two missed turns take under five minutes.
+  for _ in 0..300 {
+    now += 1s
+    room.run_clock(edit keeper, now)
+    _ = room.end_overdue_turn(now)
+    keeper.observe(room, now)
+  }
+
+  expect not room.is_in_round()
+}
