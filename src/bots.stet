@@ -49,6 +49,11 @@ pub fn Room.dismiss(edit self, asker: ClientId, name: Name, now: MonotonicTime) 
   @leave(bot.id, now)
 }
 
+// Frees a place in a full room, if it has a bot.
+fn Room.make_way(edit self, now: MonotonicTime) -> List<Message> {
+  if @members.size == max_players and @newest_bot() is some(bot) { @leave(bot, now) } else { [] }
+}
+
 // Deals move the line along, so only the ids tell who was seated last.
 fn Room.newest_bot(self) -> ClientId? {
   claim (result is none) == @members.all(member => member.skill is none)
@@ -76,6 +81,68 @@ pub fn Room.has_due_move(self, now: MonotonicTime) -> Bool {
 
 // The move that has been due for longest.
 pub fn Room.due_move(self, now: MonotonicTime) -> BotMove? {
+  // A bot moves only for itself, never early, and only as the round allows. It names no wrong face.
+  claim if result is some(move) {
+    @latest is some(game) and any bot in @members {
+      bot.id == move.bot
+        and bot.skill is some(skill)
+        and bot.seat is some(seat)
+        and match move.action {
+          :wipe(path) => game.phase == :turn(seat)
+            and game.wall.shown[path.spots[0]] is none
+            and now >= @turn_began + 3s
+          :name_face(name) => game.has_only_truth(seat)
+            and game.would_win(seat, name)
+            and @sure_since[seat] is some(since)
+            and now >= since + if skill == :sharp { 5s } else { 20s }
+          else => false
+        }
+    }
+  }
+
+  // A bot never stalls the round. If it has the turn and can't wipe, it's about to name the face.
+  claim every bot in @members {
+    if bot.skill is not none
+        and bot.seat is some(seat)
+        and @latest is some(game)
+        and game.phase == :turn(seat) {
+      if game.wall.shown.all(tile => tile is not none) {
+        @sure_since[seat] is not none
+      } else if now >= @turn_began + 3s {
+        result is not none
+      }
+    }
+  }
+
+  claim every bot in @members {
+    if bot.skill is some(skill)
+        and bot.seat is some(seat)
+        and @latest is some(game)
+        and game.phase is :turn(_)
+        and game.is_playing(seat)
+        and @sure_since[seat] is some(since)
+        and now >= since + if skill == :sharp { 5s } else { 20s } {
+      result is not none
+    }
+  }
+
+  proof {
+    if @latest is some(game) and game.wall.shown.all(tile => tile is not none) {
+      round.bare_wall_leaves_only_truth(game)
+    }
+  }
+
+  // Naming the plan shows the prover that there is one.
+  prove every bot in @members {
+    if bot.skill is some(skill)
+        and bot.seat is some(seat)
+        and @latest is some(game)
+        and game.phase == :turn(seat)
+        and game.wall.shown.has(none) {
+      @has_plan(bot, Plan { due: @turn_began + 3s, deed: :wipe, bot: bot.id, skill, seat })
+    }
+  }
+
   plan = try @next_plan()
   if now < plan.due { return none }
   BotMove { bot: plan.bot, action: plan.action(@game()) }
@@ -83,10 +150,45 @@ pub fn Room.due_move(self, now: MonotonicTime) -> BotMove? {
 
 // Plans are worked out afresh from the round, so none can outlive it or the bot.
 fn Room.next_plan(self) -> Plan? {
+  claim if result is some(plan) {
+    any member in @members { @has_plan(member, plan) }
+  }
+
+  claim every member in @members, plan: Plan {
+    if @has_plan(member, plan) { result is some(first) and not goes_before(plan, first) }
+  }
+
   @members.flat_map(member => @plans(member)).min_by(plan => (plan.due, Int(plan.deed), plan.seat))
 }
 
+spec fn goes_before(a: Plan, b: Plan) -> Bool {
+  if a.due != b.due {
+    a.due < b.due
+  } else if a.deed != b.deed {
+    a.deed == :name_face
+  } else {
+    a.seat < b.seat
+  }
+}
+
+spec fn Room.has_plan(self, member: Member, plan: Plan) -> Bool {
+  member.id == plan.bot
+    and member.skill == plan.skill
+    and member.seat == plan.seat
+    and @latest is some(game)
+    and game.phase is :turn(wiper)
+    and plan.seat < game.seat_count()
+    and game.is_playing(plan.seat)
+    and match plan.deed {
+      :name_face => @sure_since[plan.seat] is some(since)
+        and plan.due == since + if plan.skill == :sharp { 5s } else { 20s }
+      :wipe => wiper == plan.seat and game.wall.shown.has(none) and plan.due == @turn_began + 3s
+    }
+}
+
 fn Room.plans(self, member: Member) -> List<Plan> {
+  claim every plan: Plan { result.has(plan) == @has_plan(member, plan) }
+
   (some(skill), some(seat)) = (member.skill, member.seat) else return []
   if not @is_in_round() or not @game().is_playing(seat) { return [] }
 
@@ -109,6 +211,14 @@ fn Room.plans(self, member: Member) -> List<Plan> {
 }
 
 fn Plan.action(self, game: Round) -> Action {
+  claim match @deed {
+    :name_face => result is :name_face(name)
+      and if game.has_only_truth(@seat) and game.phase is :turn(_) and game.is_playing(@seat) {
+        game.would_win(@seat, name)
+      }
+    :wipe => result is :wipe(path) and game.wall.shown[path.spots[0]] is none
+  }
+
   faces = game.view(@seat).remaining
   match @deed {
     :name_face => :name_face(faces[0].name)

@@ -4,14 +4,17 @@
 // in turn. Nothing calls this code. A new method of Room that returns messages needs a proof here.
 part of room
 
-// Two rooms that `viewer` must not be able to tell apart.
+// Two rooms that `viewer`, a person or a bot, must not be able to tell apart.
 spec fn look_alike(a: Room, b: Room, viewer: ClientId) -> Bool {
-  identical(a, Room { ..b, latest: a.latest })
+  identical(a, Room { ..b, latest: a.latest, sure_since: a.sure_since })
     and a.latest is some(game)
     and b.latest is some(twin)
     and game.looks_like(twin, none)
     and every member in a.members {
-      if member.id == viewer { game.looks_like(twin, member.seat) }
+      if member.id == viewer {
+        game.looks_like(twin, member.seat)
+          and if member.seat is some(seat) { a.sure_since[seat] == b.sure_since[seat] }
+      }
     }
 }
 
@@ -43,9 +46,40 @@ pub fn joining_keeps_secrets(
   proved require look_alike(a, b, viewer) and a.is_in_round()
   claim result
 
+  // A join that isn't refused makes way if it has to, and then welcomes the newcomer.
+  (ready_a, news_a) = a.after_making_way(now)
+  (ready_b, news_b) = b.after_making_way(now)
+  prove look_alike(ready_a, ready_b, viewer)
+  prove if ready_a.is_in_round() { read_alike(news_a, news_b, viewer) } by {
+    news_matches(ready_a, ready_b, viewer)
+  }
+
   (sent_a, refusal_a) = try_join(edit a, id, name, now)
   (sent_b, refusal_b) = try_join(edit b, id, name, now)
+  prove refusal_a == refusal_b
+  if refusal_a is none {
+    prove identical(a, Room { ..ready_a, members: a.members })
+      and identical(b, Room { ..ready_b, members: a.members })
+    prove look_alike(a, b, viewer)
+    (told_a, told_b) = (ready_a.tell_all("{name} joined.\n"), ready_b.tell_all("{name} joined.\n"))
+    (welcome_a, welcome_b) = (a.welcome(name), b.welcome(name))
+    prove told_a == told_b
+    prove if a.is_in_round() and id == viewer { welcome_a == welcome_b } by {
+      welcomes_match(a, b, viewer, name)
+    }
+
+    prove sent_a == news_a + told_a + [Message { to: id, text: welcome_a }]
+    prove sent_b == news_b + told_b + [Message { to: id, text: welcome_b }]
+    prove if a.is_in_round() { read_alike(sent_a, sent_b, viewer) }
+  }
+
   proof_only(refusal_a == refusal_b and still_alike(a, b, sent_a, sent_b, viewer))
+}
+
+fn Room.after_making_way(self, now: MonotonicTime) -> (Room, List<Message>) {
+  var room = copy self
+  news = room.make_way(now)
+  (room, news)
 }
 
 fn try_join(
@@ -68,7 +102,62 @@ pub fn leaving_keeps_secrets(
   claim result
 
   (sent_a, sent_b) = (a.leave(id, now), b.leave(id, now))
+  prove look_alike(a, b, viewer)
+  prove if a.is_in_round() { read_alike(sent_a, sent_b, viewer) } by { news_matches(a, b, viewer) }
   proof_only(still_alike(a, b, sent_a, sent_b, viewer))
+}
+
+pub fn seating_keeps_secrets(
+  edit a: Room,
+  edit b: Room,
+  viewer: ClientId,
+  asker: ClientId,
+  id: ClientId,
+  skill: Skill,
+) -> ProofOnly<Bool> fails nothing {
+  proved require look_alike(a, b, viewer) and a.is_in_round()
+  claim result
+
+  (sent_a, sent_b) = (a.seat_bot(asker, id, skill), b.seat_bot(asker, id, skill))
+  proof_only(still_alike(a, b, sent_a, sent_b, viewer))
+}
+
+pub fn dismissing_keeps_secrets(
+  edit a: Room,
+  edit b: Room,
+  viewer: ClientId,
+  asker: ClientId,
+  name: Name,
+  now: MonotonicTime,
+) -> ProofOnly<Bool> fails nothing {
+  proved require look_alike(a, b, viewer) and a.is_in_round()
+  claim result
+
+  (sent_a, sent_b) = (a.dismiss(asker, name, now), b.dismiss(asker, name, now))
+  proof_only(still_alike(a, b, sent_a, sent_b, viewer))
+}
+
+// Take two rooms that look alike from a bot's seat. Whenever it moves in one, it makes that move in
+// the other, unless another bot moves first. Its moves go through Room.act, so the proofs below
+// cover what they tell everyone else.
+pub fn bots_dont_cheat(a: Room, b: Room, bot: ClientId, now: MonotonicTime) -> ProofOnly<Bool>
+    fails nothing {
+  proved require look_alike(a, b, bot) and a.is_in_round()
+  claim result
+
+  (plan_a, plan_b) = (a.next_plan(), b.next_plan())
+  prove every member in a.members, plan: Plan {
+    if member.id == bot { a.has_plan(member, plan) == b.has_plan(member, plan) }
+  }
+
+  prove if plan_a is some(x) and x.bot == bot {
+    plan_b is some(y) and y.due <= x.due and (y.bot != bot or y == x)
+  }
+
+  (move_a, move_b) = (a.due_move(now), b.due_move(now))
+  proof_only(
+    if move_a is some(x) and x.bot == bot { move_b is some(y) and (y.bot != bot or y == x) }
+  )
 }
 
 pub fn clock_keeps_secrets(
@@ -81,6 +170,8 @@ pub fn clock_keeps_secrets(
   claim result
 
   (sent_a, sent_b) = (a.end_overdue_turn(now), b.end_overdue_turn(now))
+  prove look_alike(a, b, viewer)
+  prove if a.is_in_round() { read_alike(sent_a, sent_b, viewer) } by { news_matches(a, b, viewer) }
   proof_only(still_alike(a, b, sent_a, sent_b, viewer))
 }
 
@@ -258,4 +349,17 @@ proof fn news_matches(a: Room, b: Room, viewer: ClientId) {
   }
 
   screens_match(a, b, viewer)
+}
+
+// A newcomer is welcomed with what any watcher sees.
+proof fn welcomes_match(a: Room, b: Room, viewer: ClientId, name: Name) {
+  require look_alike(a, b, viewer), a.is_in_round()
+  require any member in a.members { member.id == viewer and member.seat is none }
+  claim if a.welcome(name) returns x and b.welcome(name) returns y { x == y }
+
+  screens_match(a, b, viewer)
+  prove if a.look(none) returns x and b.look(none) returns y { x == y }
+  prove every greeting: Text {
+    if a.roll_call(greeting) returns x and b.roll_call(greeting) returns y { x == y }
+  }
 }

@@ -69,7 +69,7 @@ fn crossing_tile(ending: Ending, face: Face) -> Spot? {
   claim (result is none) == ending.wipes.all(wipe => not contradicts(wipe, face, ending.truth))
   claim if result is some(spot) {
     face.portrait[spot] != ending.truth.portrait[spot] and any at, wipe in ending.wipes {
-      wipe.path.spots[..wipe.reach].has(spot)
+      wipe.path.spots.first_items(wipe.reach).has(spot)
         and ending.wipes[..at].all(earlier => not contradicts(earlier, face, ending.truth))
     }
   }

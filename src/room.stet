@@ -54,13 +54,27 @@ pub type Room {
     if member.seat is some(seat) { at < seat or (at == seat and @members[0].seat == 0) }
   }
 
+  // A seat's wait to name the face is running exactly if it has one face left.
+  claim if @latest is some(game) { tracks_sureness(@sure_since, game) }
+
+  claim every pub method except [act] { @sure_since == old @sure_since }
   claim every pub method except [act] { Round.deal never called }
+
+spec fn tracks_sureness(sure_since: [MonotonicTime?], game: Round) -> Bool {
+  sure_since.size == game.seat_count()
+    and every seat, since in sure_since { (since is not none) == game.has_only_truth(seat) }
+}
 
 pub fn Room.new(name: Name, turn_time: Duration) -> Room { Room { name, turn_time } }
 
 pub fn Room.has_people(self) -> Bool { not @people().is_empty() }
 
-fn Room.people(self) -> List<Member> { @members.filter(member => member.skill is none) }
+fn Room.people(self) -> List<Member> {
+  claim result == @members.filter(member => member.skill is none)
+  claim every person in result { @members.has(person) }
+
+  @members.filter(member => member.skill is none)
+}
 
 // Whether this member is still in a round that's under way.
 pub fn Room.is_playing(self, id: ClientId) -> Bool {
@@ -75,6 +89,7 @@ pub fn Room.join(edit self, id: ClientId, name: Name, now: MonotonicTime) -> Lis
     == ((old @members.size < 6 or (old @members).any(member => member.skill is not none))
       and (old @members).all(member => member.name != name))
   claim if fails { identical(self, old self) }
+  claim (fails :name_taken) == (old @members).any(member => member.name == name)
 
   // A newcomer has no seat, even if they take the name of a player who left.
   spec newcomer = Member { id, name, skill: none, seat: none, wins: 0 }
@@ -92,19 +107,29 @@ pub fn Room.join(edit self, id: ClientId, name: Name, now: MonotonicTime) -> Lis
     old @members.size == 6 and (old self).newest_bot() == leaver
   }
 
-  claim Round.wipe never called and Round.name_face never called and Round.miss_turn never called
-
-  if @members.any(member => member.name == name) { fail JoinRefusal.name_taken }
-
-  var news = List<Message>()
-  if @members.size >= max_players {
-    news = @leave(@newest_bot() else fail JoinRefusal.room_full, now)
+  // Nothing else changes, and nothing else is said.
+  claim if succeeds and (old self).after_making_way(now) returns (ready, _) {
+    identical(self, Room { ..ready, members: @members }) and @members == ready.members + [newcomer]
   }
 
-  news.append(@tell_all("{name} joined.\n"))
-  hint = if @members.is_empty() { "For a rival, type bot easy or bot sharp.\n" } else { "" }
+  claim if succeeds
+      and (old self).after_making_way(now) returns (ready, made_way)
+      and ready.tell_all("{name} joined.\n") returns told
+      and @welcome(name) returns text {
+    result == made_way + told + [Message { to: id, text }]
+  }
+
+  if @members.any(member => member.name == name) { fail JoinRefusal.name_taken }
+  if @people().size >= max_players { fail JoinRefusal.room_full }
+
+  news = @make_way(now) + @tell_all("{name} joined.\n")
   @members.push(Member { id, name })
-  news + tell(id, @roll_call(greeting: "Welcome, {name}. ") + hint + @look(none))
+  news + tell(id, @welcome(name))
+}
+
+fn Room.welcome(self, name: Name) -> Text {
+  hint = if @members.size == 1 { "For a rival, type bot easy or bot sharp.\n" } else { "" }
+  @roll_call(greeting: "Welcome, {name}. ") + hint + @look(none)
 }
 
 pub fn Room.leave(edit self, id: ClientId, now: MonotonicTime) -> List<Message> {
@@ -158,6 +183,13 @@ pub fn Room.act(
     }
   }
 
+  // A wait to name the face runs from the move that began it, and only a deal cancels it.
+  claim if action is not :start {
+    @sure_since.size == old @sure_since.size and every seat, since in old @sure_since {
+      @sure_since[seat] == since or (since is none and @sure_since[seat] == now)
+    }
+  }
+
   // A win is counted for the first to name the true face, and for nobody else.
   claim @members.size == old @members.size and every member in old @members {
     has_won = member.id == id
@@ -196,9 +228,10 @@ fn Room.wipe(edit self, member: Member, path: Path, now: MonotonicTime) -> List<
     fails Refusal {
   seat = @seat_of(member)
   reach = @game().wall.reach(path)
-  @game().wipe(seat, path)
+  edit game = @latest else panic("a round is under way")
+  game.wipe(seat, path)
+  note_who_is_sure(edit @sure_since, game, now)
   @turn_began = now
-  note_who_is_sure(edit @sure_since, @game(), now)
   @show_boards("{member.name} {screen.stroke(path, reach)}.\n")
 }
 

@@ -85,6 +85,7 @@ spec fn is_same_deal(a: Round, b: Round) -> Bool {
 pub fn Round.deal(edit rng: Rng, names: [Text]) -> Round {
   require 1 <= names.size <= gallery.max_players
   claim result.phase == :turn(0) and result.wall.shown.all(tile => tile is none)
+  claim every seat in 0..names.size { not result.has_only_truth(seat) }
   claim result.wipes == [] and result.players.size == names.size
   claim every seat, player in result.players {
     player.name == names[seat] and player.standing is :playing and player.missed_turns == 0
@@ -166,7 +167,31 @@ pub fn Round.view(self, seat: Seat) -> View {
 }
 
 // Whether this player has just one face left.
-pub fn Round.is_sure(self, seat: Seat) -> Bool { count_remaining(@players[seat], @wall) == 1 }
+pub fn Round.is_sure(self, seat: Seat) -> Bool {
+  require seat < @players.size
+  claim result == @has_only_truth(seat)
+
+  count_remaining(@players[seat], @wall) == 1
+}
+
+// Every other face on this player's list has been crossed off.
+pub spec fn Round.has_only_truth(self, seat: Int) -> Bool {
+  0 <= seat < @players.size and every face in @players[seat].shortlist {
+    if agrees(@wall, face.portrait) { face == @truth }
+  }
+}
+
+// No two faces on a list have all the same tiles, so showing them all settles it.
+pub proof fn bare_wall_leaves_only_truth(game: Round) {
+  require game.wall.shown.all(tile => tile is not none)
+  claim every seat in 0..game.seat_count() { game.has_only_truth(seat) }
+
+  prove every player in game.players, face in player.shortlist {
+    if agrees(game.wall, face.portrait) { face.portrait == game.truth.portrait }
+  }
+}
+
+pub spec fn Round.seat_count(self) -> Int { @players.size }
 
 pub data Ending { truth: Face, players: List<Player>, wipes: List<Wipe> }
 
