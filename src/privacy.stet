@@ -227,6 +227,15 @@ pub fn wiping_keeps_secrets(
 
   prove if is_same_reveal { look_alike(a, b, viewer) and a.is_in_round() }
   prove if is_same_reveal { sent_a.size == sent_b.size }
+
+  // A wipe that's refused in one room is refused in the other.
+  prove if is_same_reveal {
+    identical(a.latest?.wall, (old a).latest?.wall)
+      == identical(b.latest?.wall, (old b).latest?.wall)
+  }
+
+  prove if identical(a.latest?.wall, (old a).latest?.wall) { identical(a, old a) }
+  prove if identical(b.latest?.wall, (old b).latest?.wall) { identical(b, old b) }
   prove if is_same_reveal and identical(a, old a) { read_alike(sent_a, sent_b, viewer) }
   prove if is_same_reveal { read_alike(sent_a, sent_b, viewer) } by { news_matches(a, b, viewer) }
   proof_only(if is_same_reveal { still_alike(a, b, sent_a, sent_b, viewer) })
