@@ -209,36 +209,68 @@ pub fn wiping_keeps_secrets(
   proved require look_alike(a, b, viewer) and a.is_in_round()
   claim result
 
+  news = a.wipe_news(a.members[a.position(id)], path)
+  (sent_a, sent_b) = wipe_in_both(edit a, edit b, viewer, id, path, now, seed)
+  (shown_a, shown_b) = (a.show_boards(news), b.show_boards(news))
+  prove if is_same_reveal(a, b) { read_alike(shown_a, shown_b, viewer) } by {
+    news_matches(a, b, viewer)
+  }
+
+  proof_only(if is_same_reveal(a, b) { still_alike(a, b, sent_a, sent_b, viewer) })
+}
+
+spec fn is_same_reveal(a: Room, b: Room) -> Bool {
+  a.latest is some(game) and b.latest is some(twin) and twin.could_show(game.wall)
+}
+
+// The first half of that proof, which is about the rooms. Together they take a much longer search.
+fn wipe_in_both(
+  edit a: Room,
+  edit b: Room,
+  viewer: ClientId,
+  id: ClientId,
+  path: Path,
+  now: MonotonicTime,
+  seed: u64,
+) -> (List<Message>, List<Message>) {
+  proved require look_alike(a, b, viewer) and a.is_in_round()
+  claim if is_same_reveal(a, b) { look_alike(a, b, viewer) and a.is_in_round() }
+  claim if (old a).wipe_news((old a).members[(old a).position(id)], path) returns news
+      and a.show_boards(news) returns shown_a
+      and b.show_boards(news) returns shown_b {
+    read_alike(result.0, result.1, viewer) or (result.0 == shown_a and result.1 == shown_b)
+  }
+
   (sent_a, sent_b) = (a.act(id, :wipe(path), now, seed), b.act(id, :wipe(path), now, seed))
-  spec is_same_reveal =
-    a.latest is some(game) and b.latest is some(twin) and twin.could_show(game.wall)
 
   // The same sponge leaves the same grout, and the two faces agree wherever it has been.
-  prove if is_same_reveal and a.latest is some(game) and b.latest is some(twin) {
+  prove if is_same_reveal(a, b) and a.latest is some(game) and b.latest is some(twin) {
     every spot in 0..grid.tile_count {
       game.wall.grout[spot] == twin.wall.grout[spot]
         and game.wall.shown[spot] == twin.wall.shown[spot]
     }
   }
 
-  prove if is_same_reveal and a.latest is some(game) and b.latest is some(twin) {
+  prove if is_same_reveal(a, b) and a.latest is some(game) and b.latest is some(twin) {
     identical(game.wall, twin.wall)
   }
 
-  prove if is_same_reveal { look_alike(a, b, viewer) and a.is_in_round() }
-  prove if is_same_reveal { sent_a.size == sent_b.size }
-
-  // A wipe that's refused in one room is refused in the other.
-  prove if is_same_reveal {
-    identical(a.latest?.wall, (old a).latest?.wall)
-      == identical(b.latest?.wall, (old b).latest?.wall)
+  prove a.latest is some(game) and b.latest is some(twin) and game.phase == twin.phase
+  prove if is_same_reveal(a, b) {
+    a.latest is some(game) and b.latest is some(twin) and game.looks_like(twin, none)
   }
 
-  prove if identical(a.latest?.wall, (old a).latest?.wall) { identical(a, old a) }
-  prove if identical(b.latest?.wall, (old b).latest?.wall) { identical(b, old b) }
-  prove if is_same_reveal and identical(a, old a) { read_alike(sent_a, sent_b, viewer) }
-  prove if is_same_reveal { read_alike(sent_a, sent_b, viewer) } by { news_matches(a, b, viewer) }
-  proof_only(if is_same_reveal { still_alike(a, b, sent_a, sent_b, viewer) })
+  // The viewer has the same faces left in both rooms, so they become sure in both or in neither.
+  prove if is_same_reveal(a, b) and a.latest is some(game) and b.latest is some(twin) {
+    every member in a.members {
+      if member.id == viewer and member.seat is some(seat) {
+        game.looks_like(twin, seat) and game.has_only_truth(seat) == twin.has_only_truth(seat)
+      }
+    }
+  }
+
+  prove if is_same_reveal(a, b) { look_alike(a, b, viewer) and a.is_in_round() }
+  (sent_a, sent_b)
 }
 
 // The viewer learns whether a guess was right. They don't learn which face a rival named, or from a

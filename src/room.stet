@@ -226,13 +226,23 @@ fn Room.review(self, id: ClientId, name: Name?) -> List<Message> {
 
 fn Room.wipe(edit self, member: Member, path: Path, now: MonotonicTime) -> List<Message>
     fails Refusal {
+  claim if succeeds
+      and (old self).wipe_news(member, path) returns news
+      and @show_boards(news) returns shown {
+    result == shown
+  }
+
   seat = @seat_of(member)
-  reach = @game().wall.reach(path)
+  news = @wipe_news(member, path)
   edit game = @latest else panic("a round is under way")
   game.wipe(seat, path)
   note_who_is_sure(edit @sure_since, game, now)
   @turn_began = now
-  @show_boards("{member.name} {screen.stroke(path, reach)}.\n")
+  @show_boards(news)
+}
+
+fn Room.wipe_news(self, member: Member, path: Path) -> Text {
+  "{member.name} {screen.stroke(path, @game().wall.reach(path))}.\n"
 }
 
 fn note_who_is_sure(edit sure_since: List<MonotonicTime?>, game: Round, now: MonotonicTime) {
