@@ -256,9 +256,6 @@ fn wipe_in_both(
   }
 
   prove a.latest is some(game) and b.latest is some(twin) and game.phase == twin.phase
-  prove if is_same_reveal(a, b) {
-    a.latest is some(game) and b.latest is some(twin) and game.looks_like(twin, none)
-  }
 
   // The viewer has the same faces left in both rooms, so they become sure in both or in neither.
   prove if is_same_reveal(a, b) and a.latest is some(game) and b.latest is some(twin) {
