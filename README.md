@@ -18,14 +18,19 @@ Each player connects with any line-by-line client, in a UTF-8 terminal that's 80
 | Type | To |
 |-|-|
 | `join ann`, or `join ann attic` | take a seat in the room "main", or in another |
+| `bot easy`, or `bot sharp` | seat a computer player in your room |
+| `dismiss bot1` | make a bot leave, between rounds |
 | `start` | deal a round to everyone in the room. Alone, it's practice |
 | `wipe C4 C5 D5` | on your turn, drag the sponge over 1 to 6 tiles, each sharing a side with the one before |
 | `name Opal` | name the face, on anyone's turn. If you're wrong, you're out of the round |
 | `look` | see your remaining faces and the wall again |
 | `review` | see how much each wipe of the finished round helped each player |
+| `review bot1` | see the faces that a bot or a person held in that round, and which tile crossed off each |
 | `who`, `help`, `quit` | list the players and their wins, read the rules, or leave |
 
 Find the tiles where your faces differ, and plan a path through them. A tile such as `▒2▒` is under two layers of grout, and the sponge holds four. It clogs at the first tile that doesn't fit, and smears a layer onto that tile and the rest of the path, which can spoil a rival's route. Clean tiles are free to cross. Faces that don't match a shown tile are crossed off for you, but you still have to be first with the name.
+
+A bot sees only what you would in its seat, and wipes 3 seconds into its turn. An easy one wipes the first tile where its faces differ, and a sharp one finds the path that leaves it the fewest on average. Neither guesses. Once it has one face left, a sharp bot names it after 5 seconds and an easy one after 20, so you can still get there first. In a full room, the newest bot gives up its seat to a person.
 
 Every round ends with the review:
 
@@ -35,7 +40,7 @@ Every round ends with the review:
 
 ## What's proved
 
-**The round** (src/gallery.stet, src/wall.stet and src/round.stet)
+**The round** (src/gallery.stet, src/wall.stet, src/round.stet and src/review.stet)
 
 - Every shortlist has eight faces and holds the true one exactly once. Any two of them differ in some tile, and in name, whatever case it's typed in.
 - The true face, the players and their shortlists stay as they were dealt.
@@ -45,30 +50,42 @@ Every round ends with the review:
 - A player who is still in wins by giving the true face's name, and nobody wins any other way. Naming another face that they have left puts them out, and any other name is refused. A result is final.
 - The turn passes to the next player who is still in. Leaving or missing a second turn puts out just that player, and a player who is out stays out.
 - Each wipe's record has who made it, which tiles it uncovered and smeared, and how many faces every player who was still in had before and after it. Records never change, and the ending that the review is made from holds the round's own face, players and records.
+- The tile that `review NAME` picks for a face contradicts it, and was uncovered by the first wipe that did so. It picks none just when no wipe did.
 
 **The room** (src/room.stet and src/hall.stet)
 
-- Anyone gets in whose name is free, if the room has fewer than six. A newcomer has no seat in the current round, even under a leaver's name.
+- Anyone gets in whose name is free, if the room has fewer than six people. If it's full, just the newest bot leaves, as any leaver does. A newcomer has no seat in the current round, even under a leaver's name.
 - A member wipes, names and leaves only for the seat that was dealt to their name. Their wins go up by one exactly when they're first to name the true face.
 - A refused move changes nothing, not even the clock, and the room tells only the sender. Only `start` deals a round, and never over one that's under way.
 - At each deal, whoever wiped first in the last round goes last, and the rest of its players move nearer the front, whoever has joined or left.
 - When a room's messages are delivered, each client gets those addressed to it, in order, and no others. It's only cut off if that would leave it over 128 KB behind.
 
+**The bots** (src/bots.stet and src/strategy.stet)
+
+- A bot is seated at the back of the line unless the room is full, and dismissed only between rounds. Neither changes the round, and a person can't be dismissed.
+- A move that's due is one that the round allows: a wipe on the bot's own turn that starts at a tile that hasn't been shown, or the true face's name when that's the only face it has left.
+- A wipe falls due 3 seconds into a bot's turn, unless every tile has been shown, and then the bot is waiting to name the face. The turn clock never runs out on a bot.
+- A naming falls due 5 or 20 seconds after the move that left the bot one face. Nothing restarts that wait, and a deal cancels it.
+- The next move is the one that fell due first. At a tie it's a naming, and then the earlier seat's.
+
 **The secrets** (src/privacy.stet)
 
-- During a round, nothing that a room sends a player or a watcher depends on a tile that hasn't been shown, or on a rival's shortlist. That covers the deal, joining, leaving, the clock and every command to the room, with their refusals. They learn the tiles that are uncovered, and that a guess was made and whether it was right. They don't learn which face a rival named.
+- During a round, nothing that a room sends a player or a watcher depends on a tile that hasn't been shown, or on a rival's shortlist. That covers the deal, joining, leaving, seating and dismissing bots, the clock and every command to the room, with their refusals. They learn the tiles that are uncovered, and that a guess was made and whether it was right. They don't learn which face a rival named.
+- That holds when the rival is a bot: they learn its moves, and not even whether it's down to one face.
+- A bot's move, and when it falls due, don't depend on a tile that hasn't been shown or on another player's shortlist, except that another bot's move may come first.
 
 ### Where the proofs stop
 
 - They're about calls that return. They don't rule out a panic, or say that dealing always finishes.
 - They stop at the round's facts and the room's messages. Drawing those facts, reading commands and writing to sockets are only tested.
 - The proof of secrecy takes the wall and your own shortlist as things that you may know. That those don't hint at the true face isn't proved. A deal comes from a fresh 64-bit seed and a generator that isn't cryptographic, so someone who worked out the seed would know the face.
-- It says nothing of how long a reply takes, or of players who compare their lists. There are no accounts, so one person with two connections can do that, and win before the first wipe.
+- They say which bot's move is due. That the hall then makes it, within a second and by the same call as a person's, is only tested.
+- The proof of secrecy says nothing of how long a reply or a bot's search takes, or of players who compare their lists. There are no accounts, so one person with two connections can do that, and win before the first wipe.
 
 ## What's checked at run time
 
 - That a connection acts only in a room that it's a member of, and doesn't join it twice.
-- That there's a name for each face of a gallery.
+- That there's a name for each face of a gallery, and for each bot.
 
 ## What's only tested
 
@@ -76,6 +93,8 @@ Every round ends with the review:
 - That each connection speaks for its own member and is written its own messages, so that no rival's face or hidden tile reaches it.
 - That a room passes a valid wipe, a wrong name or a departure on to the round, and that every face's name can be typed.
 - That deals don't repeat, that players' lists differ, and that a list doesn't give the true face away by its place or by being the most average.
-- When a turn runs out, and that nobody is disconnected for silence while they're still in a round.
+- Which wipe a bot chooses. A sharp one's is compared with a search of every legal wipe.
+- That a bot takes the lowest free name, that later bots get higher ids, and that a room closes with its last person.
+- When a turn begins and runs out, and that nobody is disconnected for silence while they're still in a round.
 - Reading commands, and players who act at once, leave or stop reading.
-- The built server, with 30 full rooms each playing the longest possible round (test/load.py).
+- The built server, with 30 full rooms each playing the longest possible round, and its reply times with 30 rooms of five sharp bots (test/load.py).
