@@ -100,6 +100,12 @@ pub fn Room.due_move(self, now: MonotonicTime) -> BotMove? {
     }
   }
 
+  claim if result is some(move) {
+    @next_plan() is some(plan)
+      and move.bot == plan.bot
+      and (move.action is :wipe(_)) == (plan.deed == :wipe)
+  }
+
   // A bot never stalls the round. If it has the turn and can't wipe, it's about to name the face.
   claim every bot in @members {
     if bot.skill is not none
