@@ -2,7 +2,7 @@
 
 ## Open questions about the spec
 
-None.
+1. Should `score` count the faces of a round that's still under way? The ticket lets it be typed at any time, but those counts tell how many faces a rival or a bot has left, which rules 4 and 9 forbid. So the rules win, and a wipe's faces are held back until its round is over (see The score). If the round ends because its last player leaves, they appear then, though nothing was counted for the leaving itself.
 
 ## What must always hold
 
@@ -16,6 +16,8 @@ None.
 8. A bot doesn't cheat. What it does, and when, depends only on what a person in its seat could see, and never on a hidden tile or another player's shortlist.
 9. Until the round is over, I learn nothing of a bot's shortlist beyond the moves that it makes.
 10. A bot is bound by the same rules of wiping and naming as I am, never names a wrong face, and never stalls a round.
+11. The score counts no wipe twice, or for anyone but the player who made it.
+12. Asking for the score changes nothing, and nobody else hears of it.
 
 ## Other rules that a player would notice
 
@@ -36,10 +38,19 @@ None.
 - The review counts no help for a player who was already out. It can be read again until the next round is dealt.
 - `review NAME` shows the asker all eight faces that NAME held in the finished round, even if NAME has left. It's refused whenever `review` is, or if NAME wasn't dealt in.
 - It says which face was true, and which tile crossed off each one that went, even after NAME was out. That's a tile of the first wipe to contradict the face, and if there are several, the first in reading order.
+- The board's "Crossed off" line always gives the tile that `review NAME` will give.
 - Wins, including those in practice, are counted for as long as the player stays in the room.
 - The roll call and a round's opening line wrap between players, to fit 80 columns.
 - A refusal begins with `!`, and leaves the connection open. A line of over 256 bytes closes it, and so does falling 128 KB behind in reading.
 - A connection that has sent nothing for 30 minutes is closed, but not while its player is still in a round. Waiting counts as silence, so a watcher or a player who is out can be disconnected during a long round, and a long-silent player as it ends.
+
+### The score
+
+- `score` can be typed whenever `who` can, and takes no other words. It shows a table within 80 columns, with a row for each person or bot now in the room.
+- A row has the rounds that its player has been dealt into, their wins, their accepted wipes, and the faces that those crossed off for themselves and for rivals, as the review counts them. Practice counts, and so does a round that nobody wins.
+- A round is counted as it's dealt, and a wipe as it's made. The wipe's faces are added when the round is over. Only a player who wiped with no rival still in, as in practice, sees them at once.
+- Most wins comes first. A tie goes to the larger `for themselves` minus `for rivals`, as the table shows them, and then by the order of `who`.
+- A row starts at zero when its player joins, even under a leaver's name, and goes when they leave. What others' wipes did for a leaver still counts for those others.
 
 ### Bots
 
