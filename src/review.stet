@@ -1,7 +1,7 @@
 // Tells the story of a finished round: how much each wipe helped each player, and what each held.
 import unicode
-import ./gallery { Face, shortlist_size }
-import ./grid { Spot }
+import ./gallery { shortlist_size }
+import ./grid
 import ./picture
 import ./round { Ending, Help, Player, Wipe }
 import ./screen
@@ -52,7 +52,7 @@ fn crossed_off(help: Help?) -> Int {
 pub fn shortlist(ending: Ending, player: Player) -> Text {
   var reasons = List<Text>(), remaining = List<Text>()
   for face in player.shortlist {
-    match crossing_tile(ending, face) {
+    match round.crossing_tile(ending.wipes, face, ending.truth) {
       some(spot) => reasons.push("{face.name} by {grid.spot_name(spot)}")
       none => remaining.push(face.name)
     }
@@ -62,29 +62,4 @@ pub fn shortlist(ending: Ending, player: Player) -> Text {
     + "{player.name} held these faces. The true one was {ending.truth.name}.\n"
     + screen.list_crossed_off(reasons)
     + "Left at the end: {remaining.join(", ")}.\n"
-}
-
-// Later wipes may have contradicted the face too, but by then it had already gone.
-fn crossing_tile(ending: Ending, face: Face) -> Spot? {
-  claim (result is none) == ending.wipes.all(wipe => not contradicts(wipe, face, ending.truth))
-  claim if result is some(spot) {
-    face.portrait[spot] != ending.truth.portrait[spot] and any at, wipe in ending.wipes {
-      wipe.path.spots.first_items(wipe.reach).has(spot)
-        and ending.wipes[..at].all(earlier => not contradicts(earlier, face, ending.truth))
-    }
-  }
-
-  for wipe in ending.wipes {
-    uncovered = wipe.path.spots[..wipe.reach]
-    differing = uncovered.filter(spot => face.portrait[spot] != ending.truth.portrait[spot])
-    if differing.min() is some(spot) { return spot }
-  }
-
-  none
-}
-
-spec fn contradicts(wipe: Wipe, face: Face, truth: Face) -> Bool {
-  any at, spot in wipe.path.spots {
-    at < wipe.reach and face.portrait[spot] != truth.portrait[spot]
-  }
 }

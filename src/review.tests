@@ -1,3 +1,5 @@
+import ./gallery { Face }
+import ./grid { Spot }
 import ./wall { Path }
 
 fn help(before: Size, after: Size) -> Help? { Help { before, after } }

@@ -2,7 +2,7 @@
 // the program gets a player's own View, and the Ending once the round is over.
 import random { Rng }
 import ./gallery { Face, Gallery, has_distinct_names, is_fair }
-import ./grid { tile_count }
+import ./grid { Spot, tile_count }
 import ./wall { Path, Wall, agrees, is_wiped }
 
 const max_missed_turns = 2
@@ -163,6 +163,34 @@ pub fn Round.view(self, seat: Seat) -> View {
   View {
     remaining: shortlist.filter(face => @wall.contradiction(face.portrait) is none),
     crossed_off: shortlist.filter(face => @wall.contradiction(face.portrait) is not none),
+  }
+}
+
+// The tile that crossed this face off, if one has.
+pub fn Round.crossed_off_by(self, face: Face) -> Spot? { crossing_tile(@wipes, face, @truth) }
+
+// Later wipes may have contradicted the face too, but by then it had already gone.
+pub fn crossing_tile(wipes: [Wipe], face: Face, truth: Face) -> Spot? {
+  claim (result is none) == wipes.all(wipe => not contradicts(wipe, face, truth))
+  claim if result is some(spot) {
+    face.portrait[spot] != truth.portrait[spot] and any at, wipe in wipes {
+      wipe.path.spots.first_items(wipe.reach).has(spot)
+        and wipes[..at].all(earlier => not contradicts(earlier, face, truth))
+    }
+  }
+
+  for wipe in wipes {
+    uncovered = wipe.path.spots[..wipe.reach]
+    differing = uncovered.filter(spot => face.portrait[spot] != truth.portrait[spot])
+    if differing.min() is some(spot) { return spot }
+  }
+
+  none
+}
+
+spec fn contradicts(wipe: Wipe, face: Face, truth: Face) -> Bool {
+  any at, spot in wipe.path.spots {
+    at < wipe.reach and face.portrait[spot] != truth.portrait[spot]
   }
 }
 

@@ -3,7 +3,7 @@ import ./gallery { Face }
 import ./grid
 import ./picture { Panel }
 import ./round { Refusal, Round, Seat }
-import ./wall { Path, Wall }
+import ./wall { Path }
 
 const line_width = 80
 
@@ -17,7 +17,7 @@ pub fn board(game: Round, seat: Seat?) -> Text {
   view = game.view(seat else return picture.arrange([wall_panel]))
 
   picture.arrange(view.remaining.map(face_panel) + [wall_panel])
-    + list_crossed_off(view.crossed_off.map(face => why_crossed_off(game.wall, face)))
+    + list_crossed_off(view.crossed_off.map(face => why_crossed_off(game, face)))
 }
 
 // Each reason is like "Opal by C4".
@@ -29,8 +29,8 @@ pub fn list_crossed_off(reasons: [Text]) -> Text {
 
 pub fn face_panel(face: Face) -> Panel { picture.of_portrait(face.name, face.portrait) }
 
-fn why_crossed_off(mosaic: Wall, face: Face) -> Text {
-  spot = mosaic.contradiction(face.portrait) else panic("a tile crossed this face off")
+fn why_crossed_off(game: Round, face: Face) -> Text {
+  spot = game.crossed_off_by(face) else panic("a tile crossed this face off")
   "{face.name} by {grid.spot_name(spot)}"
 }
 
