@@ -36,16 +36,12 @@ fn totals(ending: Ending) -> Text {
   var rows: List<List<Text>> = [["Faces crossed off by", "for themselves", "for rivals"]]
   for seat, player in ending.players {
     wipes = ending.wipes.filter(wipe => wipe.seat == seat)
-    own = wipes.sum(wipe => crossed_off(wipe.help[seat]))
-    all = wipes.sum(wipe => wipe.help.sum(help => crossed_off(help)))
-    rows.push(["     {player.name}", "{own}", "{all - own}"])
+    own = wipes.sum(wipe => wipe.for_wiper())
+    rivals = wipes.sum(wipe => wipe.for_rivals())
+    rows.push(["     {player.name}", "{own}", "{rivals}"])
   }
 
   "\n" + unicode.format_table(rows, [:left, :right, :right])
-}
-
-fn crossed_off(help: Help?) -> Int {
-  if help is some(it) { it.before - it.after } else { 0 }
 }
 
 // All the faces that one player held, and what became of each.

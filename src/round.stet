@@ -27,6 +27,27 @@ pub data Help { before: Size, after: Size }
 // `help` has an item for each seat, which is none if that player was already out.
 pub data Wipe { seat: Seat, path: Path, reach: Size, help: List<Help?> }
 
+// How many faces this wipe crossed off for the player who made it.
+pub fn Wipe.for_wiper(self) -> Int { count_crossed_off(@help[@seat]) }
+
+pub fn Wipe.for_rivals(self) -> Int { @help.sum(help => count_crossed_off(help)) - @for_wiper() }
+
+fn count_crossed_off(help: Help?) -> Int {
+  if help is some(it) { it.before - it.after } else { 0 }
+}
+
+// What one player has done, in one round or in several. The last two are faces crossed off.
+pub data Tally { rounds: Int = 0, wipes: Int = 0, for_themselves: Int = 0, for_rivals: Int = 0 }
+
+pub fn Tally.plus(self, other: Tally) -> Tally {
+  Tally {
+    rounds: @rounds + other.rounds,
+    wipes: @wipes + other.wipes,
+    for_themselves: @for_themselves + other.for_themselves,
+    for_rivals: @for_rivals + other.for_rivals,
+  }
+}
+
 pub type Refusal =
   | round_over
   | out_of_round
@@ -220,6 +241,21 @@ pub proof fn bare_wall_leaves_only_truth(game: Round) {
 }
 
 pub spec fn Round.seat_count(self) -> Int { @players.size }
+
+// What this round adds to the score of the player in `seat`, as far as `viewer` may know. Until
+// it's over, the faces that a wipe crossed off would tell them how many a rival has left.
+pub fn Round.tally(self, seat: Seat, viewer: Seat?) -> Tally {
+  made = @wipes.filter(wipe => wipe.seat == seat)
+  known = made.filter(wipe => @is_over() or (viewer == seat and wipe.had_no_rival()))
+  Tally {
+    rounds: 1,
+    wipes: made.size,
+    for_themselves: known.sum(wipe => wipe.for_wiper()),
+    for_rivals: known.sum(wipe => wipe.for_rivals()),
+  }
+}
+
+fn Wipe.had_no_rival(self) -> Bool { @help.count(help => help is not none) == 1 }
 
 pub data Ending { truth: Face, players: List<Player>, wipes: List<Wipe> }
 
