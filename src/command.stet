@@ -9,7 +9,15 @@ const default_room = "main"
 pub type Name = Text where 1 <= it.size <= 12 and it.bytes.all(b => b is 'a'..='z' | '0'..='9')
 
 // A command for the room that the player is in.
-pub type Action = who | start | look | review | review_player(Name) | wipe(Path) | name_face(Text)
+pub type Action =
+  | who
+  | score
+  | start
+  | look
+  | review
+  | review_player(Name)
+  | wipe(Path)
+  | name_face(Text)
 
 pub type Command =
   | join(player: Name, room: Name)
@@ -50,6 +58,8 @@ pub const help = """
     review            show how much each wipe of the last round helped each player
     review NAME       show the faces that NAME held, and what crossed each one off
     who               list the players in your room, and their wins
+    score             show everyone's wins and wipes, and the faces that those
+                      crossed off. In a race, faces are added as each round ends
     help              show this
     quit              leave
 
@@ -77,6 +87,7 @@ pub fn parse(line: [u8]) -> Command fails Misread {
     ["review", player] => :act(:review_player(parse_name(player)))
     ["review", ..] => fail Misread { hint: "Type review, or review NAME." }
     ["who"] => :act(:who)
+    ["score"] => :act(:score)
     ["help"] => :help
     ["quit"] => :quit
     else => fail Misread { hint: "That isn't a command. Type help for the list." }

@@ -15,6 +15,9 @@ expect parse("Bot SHARP") == :seat_bot(:sharp)
 expect parse("bot easy easy") fails Misread { hint: "Type bot easy, or bot sharp." }
 expect parse("dismiss Bot1") == :dismiss("bot1")
 expect parse("dismiss") fails Misread { .. }
+expect parse(" SCORE ") == :act(:score)
+expect parse("score bob") fails Misread { .. }
+expect help.lines().any(line => line.starts_with("  score "))
 expect help.lines().all(line => line.char_count() <= 80)
 
 test "any bytes are a command or get a hint of one plain line" (line: List<u8>) {

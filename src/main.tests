@@ -341,7 +341,7 @@ test "during a round, no connection is sent a hidden tile or a face that isn't o
       if move is :wipe(spot) and not reply.starts_with("!") { wiped.push(spot) }
 
       for at, person in Person.all {
-        screen = send(person.name, "who\nlook\nreview\nreview ann\nstart\nhelp\n")
+        screen = send(person.name, "who\nscore\nlook\nreview\nreview ann\nstart\nhelp\n")
         expect faces(screen).is_empty() == (person == :watcher)
         expect_nothing_private(screen, lists[at], everyones, wiped)
       }
@@ -789,5 +789,74 @@ test "of eight who each join and seat bots at once, six people get a seat" with 
     )
     expect replies.count(reply => reply.contains("Welcome")) == 6
     expect replies.count(reply => reply.contains("That room is full")) == 2
+  })
+}
+
+// Each row is given as its name and five numbers.
+fn score_of(connection: Str) -> List<Text> {
+  _ = receive(connection)
+  lines = send(connection, "score\n").lines().map(line => line.words().list().join(" "))
+  expect lines[0] == "Player rounds wins wipes for themselves for rivals"
+  lines[1..]
+}
+
+test "the score starts at zero in the order of the roll call, and only its asker hears"
+    with scenarios {
+  with_server(() => {
+    expect send("ann", "score\n").ends_with("! Take a seat first, with join NAME.\n")
+    seat(["ann"])
+    _ = send("ann", "bot sharp\n")
+    seat(["bob"])
+    expect score_of("ann") == ["ann 0 0 0 0 0", "bot1 0 0 0 0 0", "bob 0 0 0 0 0"]
+    expect send("ann", "score bob\n") == "! That isn't a command. Type help for the list.\n"
+    expect receive("bob") == ""
+  })
+}
+
+test "a round counts from its deal, even if nobody wins it, but not for a watcher" with scenarios {
+  with_server(() => {
+    players: List<Str> = ["ann", "bob"]
+    seat(players)
+    lists = start(players)
+    for at, player in players {
+      _ = send(player, "name {lists[at].filter(face => face != true_face(lists))[0].title}\n")
+    }
+
+    expect send("ann", "start\n").contains("Round 2.")
+    seat(["cy"])
+    for asker in ["ann", "bob", "cy"] {
+      expect score_of(asker) == ["bob 2 0 0 0 0", "ann 2 0 0 0 0", "cy 0 0 0 0 0"]
+    }
+  })
+}
+
+// The last two words of this player's line in a review's totals.
+fn review_totals(review: Str, player: Str) -> (Int, Int) {
+  totals = review.cut_text("Faces crossed off by").1 else panic("nobody wiped")
+  line = totals.lines().first_where(it => it.starts_with("     {player} ")) else panic("no row")
+  numbers = line.words().filter_map(word => word.to_int())
+  (numbers[0], numbers[1])
+}
+
+test "the score adds up the reviews, and a new bot inherits nothing" with scenarios {
+  with_turn_time(2s, () => {
+    seat(["ann"])
+    _ = send("ann", "bot easy\n")
+    var reviews = List<Text>()
+    for round in 0..3 {
+      _ = await("ann", "start\n", "Your turn.")
+      _ = await("ann", "wipe c{round + 4} d{round + 4}\n", "Type start for another round.", 10m)
+      reviews.push(send("ann", "review\n"))
+    }
+
+    rows = [("bot1", 3), ("ann", 0)].map(((player, wins)) => {
+      wipes = reviews.sum(review => review.count(". {player} uncovered"))
+      totals = reviews.map(review => review_totals(review, player))
+      "{player} 3 {wins} {wipes} {totals.sum(it => it.0)} {totals.sum(it => it.1)}"
+    })
+
+    expect score_of("ann") == rows
+    _ = send("ann", "dismiss bot1\nbot easy\n")
+    expect score_of("ann").sorted() == [rows[1], "bot1 0 0 0 0 0"]
   })
 }

@@ -7,7 +7,8 @@ import ./command { Action, Name }
 import ./gallery { max_players }
 import ./grid
 import ./review
-import ./round { Refusal, Round, Seat }
+import ./round { Refusal, Round, Seat, Tally }
+import ./score
 import ./screen
 import ./strategy { Skill }
 import ./wall { Path }
@@ -26,6 +27,7 @@ data Member {
   skill: Skill? = none,  // none for a person
   seat: Seat? = none,    // none for someone who joined after the latest round was dealt
   wins: Int = 0,
+  earlier: Tally = Tally {},  // of their rounds before the latest, which keeps its own records
 }
 
 pub type Room {
@@ -92,7 +94,7 @@ pub fn Room.join(edit self, id: ClientId, name: Name, now: MonotonicTime) -> Lis
   claim (fails :name_taken) == (old @members).any(member => member.name == name)
 
   // A newcomer has no seat, even if they take the name of a player who left.
-  spec newcomer = Member { id, name, skill: none, seat: none, wins: 0 }
+  spec newcomer = Member { id, name, skill: none, seat: none, wins: 0, earlier: Tally {} }
   claim if succeeds and old @members.size < 6 {
     @members == old @members + [newcomer] and identical(@latest, old @latest)
   }
@@ -166,7 +168,9 @@ pub fn Room.act(
     identical(self, old self) and result is [only] and only.to == id
   }
 
-  claim if action is :who | :look | :review | :review_player(_) { identical(self, old self) }
+  claim if action is :who | :score | :look | :review | :review_player(_) {
+    identical(self, old self)
+  }
 
   // Anyone can start a round, but nobody can deal away one that's under way.
   claim if action is :start { @is_in_round() }
@@ -205,6 +209,7 @@ pub fn Room.act(
   member = @members[@position(id)]
   match action {
     :who => tell(id, @roll_call())
+    :score => tell(id, score.text(@score_rows(member.seat)))
     :look => tell(id, @look(member.seat))
     :review => @review(id, none)
     :review_player(name) => @review(id, name)
@@ -213,6 +218,20 @@ pub fn Room.act(
     :wipe(path) => @wipe(member, path, now) catch e { refuse(id, screen.explain(e)) }
     :name_face(name) => @name_face(member, name, now) catch e { refuse(id, screen.explain(e)) }
   }
+}
+
+// Everyone's score, as far as someone in the seat `viewer`, or a watcher, may know it.
+fn Room.score_rows(self, viewer: Seat?) -> List<score.Row> {
+  @members.map(member => score.Row {
+    name: member.name,
+    wins: member.wins,
+    tally: member.tally(@latest, viewer),
+  })
+}
+
+fn Member.tally(self, latest: Round?, viewer: Seat?) -> Tally {
+  seat = @seat else return @earlier
+  @earlier.plus((latest else panic("a round has been dealt")).tally(seat, viewer))
 }
 
 // Reviews the finished round, or just the shortlist that was dealt to `name`.
@@ -307,6 +326,7 @@ fn Room.is_in_round(self) -> Bool {
 fn Room.game(self) -> edit Round { @latest else panic("a round has been dealt") }
 
 fn Room.deal(edit self, now: MonotonicTime, seed: u64) -> List<Message> {
+  for edit member in @members { member.earlier = member.tally(@latest, none) }
   names = assign_seats(edit @members)
   var rng = random.new(seed)
   @latest = Round.deal(edit rng, names)

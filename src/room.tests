@@ -3,7 +3,7 @@ import ./grid { Spot }
 
 type Visitor = Int where 0 <= it < 8
 type Pick = Int where 0 <= it < 8
-type Step = who | leave | start | look | review | wipe(Spot) | name(Pick) | wait
+type Step = who | score | leave | start | look | review | wipe(Spot) | name(Pick) | wait
 
 fn Room.shortlist_names(self, id: ClientId) -> List<Text> {
   seat = @members[@position(id)].seat else return []
@@ -21,6 +21,7 @@ fn Room.take_step(edit self, id: ClientId, step: Step, now: MonotonicTime) -> Li
     :leave => return @leave(id, now)
     :wait => return @end_overdue_turn(now + 1h)
     :who => :who
+    :score => :score
     :start => :start
     :look => :look
     :review => :review

@@ -1,0 +1,22 @@
+// The table of how each player in a room has done since they joined.
+import unicode
+import ./round { Tally }
+
+pub data Row { name: Text, wins: Int, tally: Tally }
+
+// `rows` are in the order of the roll call.
+pub fn text(rows: [Row]) -> Text {
+  heading: List<Text> = ["Player", "rounds", "wins", "wipes", "for themselves", "for rivals"]
+  lines = [heading] + ranked(rows).map(row => row.cells())
+  unicode.format_table(lines, [:left, :right, :right, :right, :right, :right])
+}
+
+// The sort is stable, so rows that tie on both counts keep their order.
+fn ranked(rows: [Row]) -> List<Row> {
+  rows.sorted_by(row => (-row.wins, row.tally.for_rivals - row.tally.for_themselves))
+}
+
+fn Row.cells(self) -> List<Text> {
+  Tally { rounds, wipes, for_themselves, for_rivals } = @tally
+  [@name, "{rounds}", "{@wins}", "{wipes}", "{for_themselves}", "{for_rivals}"]
+}
