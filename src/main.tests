@@ -860,3 +860,16 @@ test "the score adds up the reviews, and a new bot inherits nothing" with scenar
     expect score_of("ann").sorted() == [rows[1], "bot1 0 0 0 0 0"]
   })
 }
+
+test "of players who wipe a tile and ask for the score at once, just one is counted"
+    with scenarios {
+  with_server(() => {
+    players: List<Str> = ["ann", "bob", "cy"]
+    seat(players)
+    _ = start(players)
+    lines = "score\nwipe d5\nscore\nwipe d5\n"
+    screens = simulate(only: [], () => tasks.map(players, player => send(player, lines)))
+    expect screens.map(screen => screen.count("for rivals")) == [2, 2, 2]
+    expect score_of("cy") == ["ann 1 0 1 0 0", "bob 1 0 0 0 0", "cy 1 0 0 0 0"]
+  })
+}
