@@ -49,6 +49,14 @@ def drawings(lines):
     }
 
 
+def read_score(player):
+    """Maps each name to its five numbers."""
+    player.send("score\nwho")
+    heading, *rows, _ = player.read_through("In room")
+    assert heading.startswith("Player") and all(len(row) == len(heading) <= 80 for row in rows)
+    return {row.split()[0]: [int(word) for word in row.split()[1:]] for row in rows}
+
+
 def spot_name(spot):
     return f"{'ABCDEFG'[spot % 7]}{spot // 7 + 1}"
 
@@ -70,11 +78,18 @@ def play_longest_round(players):
         assert list(pictures.values()).count(wall) == 1
         assert drawings(screen) == {name: wall, "THE WALL": wall}
 
+    wipes = [len(range(seat, 70, SEATS)) for seat in range(SEATS)]
+    assert list(read_score(players[0]).values()) == [[1, 0, count, 0, 0] for count in wipes]
+
     players[-1].send(f"name {name}")
     for player in players:
         ending = player.read_through(*PROMPTS)
         assert f"{players[-1].name} named {name}, and wins!" in ending
         assert sum(line.count("x") for line in ending if line.endswith(" left")) == 7 * SEATS
+
+    score = read_score(players[0])
+    assert [score[player.name][2] for player in players] == wipes
+    assert sum(row[3] + row[4] for row in score.values()) == 7 * SEATS
 
 
 def watch_bots(host):
@@ -110,10 +125,14 @@ def time_replies(player, until):
 
 
 def play_many_rounds(player):
+    wins = 0
     for _ in range(3000):
         player.send("start")
         player.send("name " + next(iter(drawings(player.read_through(*PROMPTS)))))
-        assert "REVIEW" in player.read_through("Type start")
+        ending = player.read_through("Type start")
+        assert "REVIEW" in ending
+        wins += any(line.endswith("and wins!") for line in ending)
+    assert read_score(player) == {player.name: [3000, wins, 0, 0, 0]}
 
 
 command = [os.environ["PROGRAM"], "--listen", f"127.0.0.1:{PORT}"]
