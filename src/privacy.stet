@@ -192,6 +192,8 @@ pub fn commands_keep_secrets(
   (sent_a, sent_b) = (a.act(id, action, now, seed), b.act(id, action, now, seed))
   prove identical(a, old a) and identical(b, old b)
   proof screens_match(a, b, viewer)
+  prove if action is :score { read_alike(sent_a, sent_b, viewer) } by { scores_match(a, b, viewer) }
+  prove if action is not :score { read_alike(sent_a, sent_b, viewer) }
   proof_only(still_alike(a, b, sent_a, sent_b, viewer))
 }
 
@@ -255,7 +257,22 @@ fn wipe_in_both(
     identical(game.wall, twin.wall)
   }
 
-  prove a.latest is some(game) and b.latest is some(twin) and game.phase == twin.phase
+  prove a.latest is some(game) and b.latest is some(twin) and game.has_same_players_in(twin)
+  prove identical(a, old a) == identical(b, old b)
+  prove identical(a, old a)
+    or (old a.latest is some(was)
+      and was.phase is :turn(from)
+      and a.latest is some(game)
+      and b.latest is some(twin)
+      and game.passed_turn(from)
+      and twin.passed_turn(from))
+  prove a.latest is some(game) and b.latest is some(twin) and game.phase == twin.phase by {
+    if a.latest is some(x) and b.latest is some(y) { round.turns_match(x, y) }
+  }
+
+  prove if is_same_reveal(a, b) and a.latest is some(game) and b.latest is some(twin) {
+    game.looks_like(twin, none)
+  }
 
   // The viewer has the same faces left in both rooms, so they become sure in both or in neither.
   prove if is_same_reveal(a, b) and a.latest is some(game) and b.latest is some(twin) {
@@ -371,6 +388,34 @@ proof fn screens_match(a: Room, b: Room, viewer: ClientId) {
           and screen.prompt(twin, member.seat) returns y {
         x == y
       }
+    }
+  }
+
+  if look_alike(a, b, viewer) and a.latest is some(game) and b.latest is some(twin) {
+    round.crossings_match(game, twin)
+  }
+}
+
+// So is the score that they're shown.
+proof fn scores_match(a: Room, b: Room, viewer: ClientId) {
+  require look_alike(a, b, viewer), a.is_in_round()
+  claim every member in a.members {
+    if member.id == viewer
+        and a.score_rows(member.seat) returns x
+        and b.score_rows(member.seat) returns y {
+      identical(x, y)
+    }
+  }
+
+  if a.latest is some(game) and b.latest is some(twin) {
+    prove every member in a.members, seat: Seat {
+      if member.id == viewer
+          and game.tally(seat, member.seat) returns x
+          and twin.tally(seat, member.seat) returns y {
+        x == y
+      }
+    } by {
+      if member.id == viewer { round.tallies_match(game, twin, seat, member.seat) }
     }
   }
 }

@@ -326,7 +326,7 @@ fn Room.is_in_round(self) -> Bool {
 fn Room.game(self) -> edit Round { @latest else panic("a round has been dealt") }
 
 fn Room.deal(edit self, now: MonotonicTime, seed: u64) -> List<Message> {
-  for edit member in @members { member.earlier = member.tally(@latest, none) }
+  carry_forward(edit @members, @latest)
   names = assign_seats(edit @members)
   var rng = random.new(seed)
   @latest = Round.deal(edit rng, names)
@@ -334,6 +334,11 @@ fn Room.deal(edit self, now: MonotonicTime, seed: u64) -> List<Message> {
   @rounds_dealt += 1
   @turn_began = now
   @show_boards(screen.opening(@rounds_dealt, names, @turn_time))
+}
+
+// The finished round's records are about to go, and its seats to be dealt again.
+fn carry_forward(edit members: List<Member>, latest: Round?) {
+  for at in 0..members.size { members[at].earlier = members[at].tally(latest, none) }
 }
 
 // Returns the names in the order of their seats. The first wipe is an advantage, so whoever had it

@@ -28,9 +28,23 @@ pub data Help { before: Size, after: Size }
 pub data Wipe { seat: Seat, path: Path, reach: Size, help: List<Help?> }
 
 // How many faces this wipe crossed off for the player who made it.
-pub fn Wipe.for_wiper(self) -> Int { count_crossed_off(@help[@seat]) }
+pub fn Wipe.for_wiper(self) -> Int {
+  claim result == @own_faces()
 
-pub fn Wipe.for_rivals(self) -> Int { @help.sum(help => count_crossed_off(help)) - @for_wiper() }
+  count_crossed_off(@help[@seat])
+}
+
+pub fn Wipe.for_rivals(self) -> Int {
+  claim result == @rivals_faces()
+
+  @help.sum(help => count_crossed_off(help)) - @for_wiper()
+}
+
+pub spec fn Wipe.own_faces(self) -> Int { @help.get(@seat).map(help => faces_gone(help)) else 0 }
+
+pub spec fn Wipe.rivals_faces(self) -> Int { @help.sum(help => faces_gone(help)) - @own_faces() }
+
+spec fn faces_gone(help: Help?) -> Int { (help?.before else 0) - (help?.after else 0) }
 
 fn count_crossed_off(help: Help?) -> Int {
   if help is some(it) { it.before - it.after } else { 0 }
@@ -151,7 +165,7 @@ pub spec fn Round.would_win(self, seat: Seat, name: Str) -> Bool {
 }
 
 // All that someone in `seat`, or a watcher, may know of a round that's under way. Two such rounds
-// can differ in the true face, in every rival's shortlist, and in what the review will tell.
+// can differ in the true face, in every rival's shortlist, and in how much a wipe helped a rival.
 pub spec fn Round.looks_like(self, other: Round, seat: Seat?) -> Bool {
   identical(@wall, other.wall)
     and @phase == other.phase
@@ -163,6 +177,71 @@ pub spec fn Round.looks_like(self, other: Round, seat: Seat?) -> Bool {
         and (player.standing is :playing) == (twin.standing is :playing)
         and if seat == at { player.shortlist == twin.shortlist }
     }
+    and wipes_look_alike(@wipes, other.wipes, seat)
+}
+
+spec fn wipes_look_alike(a: [Wipe], b: [Wipe], seat: Seat?) -> Bool {
+  opaque
+  a.size == b.size and every at, wipe in a { wipe.looks_like(b[at], seat) }
+}
+
+// Everyone hears who wiped where, and knows who was still in.
+spec fn Wipe.looks_like(self, other: Wipe, seat: Seat?) -> Bool {
+  @seat == other.seat
+    and @path == other.path
+    and @reach == other.reach
+    and @help.size == other.help.size
+    and every at, help in @help {
+      (help is none) == (other.help[at] is none) and if seat == at { help == other.help[at] }
+    }
+}
+
+// The tile that's given for a face doesn't depend on any that hasn't been shown.
+pub proof fn crossings_match(a: Round, b: Round) {
+  require a.looks_like(b, none)
+  claim every face: Face { a.crossed_off_by(face) == b.crossed_off_by(face) }
+
+  prove every wipe in a.wipes, at, spot in wipe.path.spots {
+    if at < wipe.reach { a.truth.portrait[spot] == b.truth.portrait[spot] }
+  }
+
+  prove every face: Face, at, wipe in a.wipes {
+    contradicts(wipe, face, a.truth) == contradicts(b.wipes[at], face, b.truth)
+  }
+}
+
+// Where the turn passes to depends only on who is still in.
+pub proof fn turns_match(a: Round, b: Round) {
+  claim every from: Seat {
+    if a.passed_turn(from) and b.passed_turn(from) and a.has_same_players_in(b) {
+      a.phase == b.phase
+    }
+  }
+}
+
+pub spec fn Round.passed_turn(self, from: Seat) -> Bool { passes_turn(@players, from, @phase) }
+
+pub spec fn Round.has_same_players_in(self, other: Round) -> Bool {
+  @players.size == other.players.size and every at, player in @players {
+    (player.standing is :playing) == (other.players[at].standing is :playing)
+  }
+}
+
+pub proof fn tallies_match(a: Round, b: Round, seat: Seat, viewer: Seat?) {
+  require a.looks_like(b, viewer), a.phase is :turn(_)
+  claim if a.tally(seat, viewer) returns x and b.tally(seat, viewer) returns y { x == y }
+
+  prove every at, wipe in a.wipes {
+    a.credits(wipe, seat, viewer) == b.credits(b.wipes[at], seat, viewer)
+      and if a.credits(wipe, seat, viewer) { wipe.help == b.wipes[at].help }
+  }
+
+  prove a.wipes.map(wipe => wipe.seat) == b.wipes.map(wipe => wipe.seat)
+  prove a.wipes.count(wipe => wipe.seat == seat) == b.wipes.count(wipe => wipe.seat == seat)
+  prove a.wipes.map(wipe => if a.credits(wipe, seat, viewer) { wipe.own_faces() } else { 0 })
+    == b.wipes.map(wipe => if b.credits(wipe, seat, viewer) { wipe.own_faces() } else { 0 })
+  prove a.wipes.map(wipe => if a.credits(wipe, seat, viewer) { wipe.rivals_faces() } else { 0 })
+    == b.wipes.map(wipe => if b.credits(wipe, seat, viewer) { wipe.rivals_faces() } else { 0 })
 }
 
 // Whether this round's true face has every tile that `mosaic` has shown.
@@ -196,6 +275,9 @@ pub fn crossing_tile(wipes: [Wipe], face: Face, truth: Face) -> Spot? {
   claim if result is some(spot) {
     face.portrait[spot] != truth.portrait[spot] and any at, wipe in wipes {
       wipe.path.spots.first_items(wipe.reach).has(spot)
+        and wipe.path.spots.first_items(wipe.reach).all(other => {
+          other >= spot or face.portrait[other] == truth.portrait[other]
+        })
         and wipes[..at].all(earlier => not contradicts(earlier, face, truth))
     }
   }
@@ -245,6 +327,12 @@ pub spec fn Round.seat_count(self) -> Int { @players.size }
 // What this round adds to the score of the player in `seat`, as far as `viewer` may know. Until
 // it's over, the faces that a wipe crossed off would tell them how many a rival has left.
 pub fn Round.tally(self, seat: Seat, viewer: Seat?) -> Tally {
+  claim result.rounds == 1 and result.wipes == @wipes.count(wipe => wipe.seat == seat)
+  claim result.for_themselves
+    == @wipes.sum(wipe => if @credits(wipe, seat, viewer) { wipe.own_faces() } else { 0 })
+  claim result.for_rivals
+    == @wipes.sum(wipe => if @credits(wipe, seat, viewer) { wipe.rivals_faces() } else { 0 })
+
   made = @wipes.filter(wipe => wipe.seat == seat)
   known = made.filter(wipe => @is_over() or (viewer == seat and wipe.had_no_rival()))
   Tally {
@@ -255,7 +343,23 @@ pub fn Round.tally(self, seat: Seat, viewer: Seat?) -> Tally {
   }
 }
 
-fn Wipe.had_no_rival(self) -> Bool { @help.count(help => help is not none) == 1 }
+fn Wipe.had_no_rival(self) -> Bool {
+  claim result == @was_alone()
+
+  for seat, help in @help {
+    if seat != @seat and help is not none { return false }
+  }
+
+  true
+}
+
+spec fn Wipe.was_alone(self) -> Bool {
+  every seat, help in @help { seat == @seat or help is none }
+}
+
+spec fn Round.credits(self, wipe: Wipe, seat: Seat, viewer: Seat?) -> Bool {
+  wipe.seat == seat and (@phase is not :turn(_) or (viewer == seat and wipe.was_alone()))
+}
 
 pub data Ending { truth: Face, players: List<Player>, wipes: List<Wipe> }
 
