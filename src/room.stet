@@ -1,6 +1,6 @@
 // The players who sit together, and what each of them is told. A method returns its messages, and
 // the hall delivers them.
-part bots, privacy
+part bots, counting, privacy
 
 import random
 import ./command { Action, Name }
@@ -61,6 +61,7 @@ pub type Room {
 
   claim every pub method except [act] { @sure_since == old @sure_since }
   claim every pub method except [act] { Round.deal never called }
+  claim every pub method except [act] { keeps_totals(old self, self) }
 
 spec fn tracks_sureness(sure_since: [MonotonicTime?], game: Round) -> Bool {
   sure_since.size == game.seat_count()
@@ -172,6 +173,8 @@ pub fn Room.act(
     identical(self, old self)
   }
 
+  claim if action is :score { result is [only] and only.to == id }
+
   // Anyone can start a round, but nobody can deal away one that's under way.
   claim if action is :start { @is_in_round() }
   claim before Round.deal(_, _) { action is :start and not (old self).is_in_round() }
@@ -222,6 +225,8 @@ pub fn Room.act(
 
 // Everyone's score, as far as someone in the seat `viewer`, or a watcher, may know it.
 fn Room.score_rows(self, viewer: Seat?) -> List<score.Row> {
+  claim result.size == @members.size and every at, row in result { @is_row_of(row, @members[at]) }
+
   @members.map(member => score.Row {
     name: member.name,
     wins: member.wins,
@@ -230,6 +235,8 @@ fn Room.score_rows(self, viewer: Seat?) -> List<score.Row> {
 }
 
 fn Member.tally(self, latest: Round?, viewer: Seat?) -> Tally {
+  claim if latest?.phase is not some(:turn(_)) { is_tally_of(result, @totals(latest)) }
+
   seat = @seat else return @earlier
   @earlier.plus((latest else panic("a round has been dealt")).tally(seat, viewer))
 }
@@ -338,6 +345,13 @@ fn Room.deal(edit self, now: MonotonicTime, seed: u64) -> List<Message> {
 
 // The finished round's records are about to go, and its seats to be dealt again.
 fn carry_forward(edit members: List<Member>, latest: Round?) {
+  claim members.size == old members.size and every at, was in old members {
+    members[at] == Member { ..was, earlier: members[at].earlier }
+      and if latest?.phase is not some(:turn(_)) {
+        is_tally_of(members[at].earlier, was.totals(latest))
+      }
+  }
+
   for at in 0..members.size { members[at].earlier = members[at].tally(latest, none) }
 }
 

@@ -267,7 +267,21 @@ pub fn Round.view(self, seat: Seat) -> View {
 }
 
 // The tile that crossed this face off, if one has.
-pub fn Round.crossed_off_by(self, face: Face) -> Spot? { crossing_tile(@wipes, face, @truth) }
+pub fn Round.crossed_off_by(self, face: Face) -> Spot? {
+  claim (result is none) == agrees(@wall, face.portrait)
+
+  crossing_tile(@wipes, face, @truth)
+}
+
+// Records are only ever added to, so the tile that a board gives is the one that the review will.
+pub proof fn crossing_tile_is_final(game: Round, ending: Ending, face: Face) {
+  require ending.truth == game.truth, game.wipes.size <= ending.wipes.size
+  require every at, wipe in game.wipes { ending.wipes[at] == wipe }
+  claim if game.crossed_off_by(face) is some(spot)
+      and crossing_tile(ending.wipes, face, ending.truth) returns reviewed {
+    reviewed == spot
+  }
+}
 
 // Later wipes may have contradicted the face too, but by then it had already gone.
 pub fn crossing_tile(wipes: [Wipe], face: Face, truth: Face) -> Spot? {
@@ -323,6 +337,8 @@ pub proof fn bare_wall_leaves_only_truth(game: Round) {
 }
 
 pub spec fn Round.seat_count(self) -> Int { @players.size }
+
+pub spec fn Round.records(self) -> [Wipe] { @wipes }
 
 // What this round adds to the score of the player in `seat`, as far as `viewer` may know. Until
 // it's over, the faces that a wipe crossed off would tell them how many a rival has left.

@@ -13,7 +13,16 @@ pub fn text(rows: [Row]) -> Text {
 
 // The sort is stable, so rows that tie on both counts keep their order.
 fn ranked(rows: [Row]) -> List<Row> {
+  claim is_permutation(result, rows)
+  claim every j in 0..result.size, i in 0..j { not beats(result[j], result[i]) }
+  claim keeps_ties(result, rows, beats)
+
   rows.sorted_by(row => (-row.wins, row.tally.for_rivals - row.tally.for_themselves))
+}
+
+spec fn beats(a: Row, b: Row) -> Bool {
+  if a.wins != b.wins { return a.wins > b.wins }
+  a.tally.for_themselves - a.tally.for_rivals > b.tally.for_themselves - b.tally.for_rivals
 }
 
 fn Row.cells(self) -> List<Text> {
