@@ -55,8 +55,6 @@ pub fn deals_count_once(
 
   before = copy room
   _ = room.act(id, :start, now, seed)
-  prove room.latest is some(game) and game.records() == []
-  prove every member in room.members { member.seat is not none }
   prove every was in before.members, member in room.members {
     if member.id == was.id { is_tally_of(member.earlier, before.totals(was)) }
   }

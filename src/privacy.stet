@@ -190,9 +190,13 @@ pub fn commands_keep_secrets(
   claim result
 
   (sent_a, sent_b) = (a.act(id, action, now, seed), b.act(id, action, now, seed))
+
+  // These commands only read the room.
   prove identical(a, old a) and identical(b, old b)
   proof screens_match(a, b, viewer)
   prove if action is :score { read_alike(sent_a, sent_b, viewer) } by { scores_match(a, b, viewer) }
+
+  // The rest show nothing of the round but the viewer's own screen.
   prove if action is not :score { read_alike(sent_a, sent_b, viewer) }
   proof_only(still_alike(a, b, sent_a, sent_b, viewer))
 }
@@ -257,6 +261,7 @@ fn wipe_in_both(
     identical(game.wall, twin.wall)
   }
 
+  // Both rooms refuse the wipe, or both pass the turn to the same player.
   prove a.latest is some(game) and b.latest is some(twin) and game.has_same_players_in(twin)
   prove identical(a, old a) == identical(b, old b)
   prove identical(a, old a)
@@ -272,6 +277,20 @@ fn wipe_in_both(
 
   prove if is_same_reveal(a, b) and a.latest is some(game) and b.latest is some(twin) {
     game.looks_like(twin, none)
+  }
+
+  // The new record says the same of the viewer's own faces.
+  prove identical(a, old a)
+    or (old a.latest is some(was) and a.latest is some(game) and game.adds_record(was))
+  prove identical(b, old b)
+    or (old b.latest is some(was) and b.latest is some(twin) and twin.adds_record(was))
+  proof {
+    if old a.latest is some(was_a)
+        and old b.latest is some(was_b)
+        and a.latest is some(x)
+        and b.latest is some(y) {
+      round.records_match(was_a, was_b, x, y)
+    }
   }
 
   // The viewer has the same faces left in both rooms, so they become sure in both or in neither.
@@ -314,7 +333,11 @@ pub fn naming_keeps_secrets(
   sent_b = b.act(id, :name_face(name_b), now, seed)
   prove a.members == b.members
   prove a.latest is some(game) and b.latest is some(twin) and game.phase == twin.phase
+
+  // Naming leaves the wall alone.
   prove identical(a.latest?.wall, b.latest?.wall)
+
+  // The name is refused in both rooms, wrong in both or right in both.
   prove a.latest is some(game) and b.latest is some(twin) and game.looks_like(twin, none) by {
     cases (old a).may_name(id, name_a)
     cases (old a).would_win(id, name_a)
@@ -322,6 +345,8 @@ pub fn naming_keeps_secrets(
 
   prove look_alike(a, b, viewer)
   prove if not (old a).may_name(id, name_a) { read_alike(sent_a, sent_b, viewer) }
+
+  // The news of a wrong name doesn't say which it was.
   prove if a.is_in_round() { read_alike(sent_a, sent_b, viewer) } by { news_matches(a, b, viewer) }
   proof_only(still_alike(a, b, sent_a, sent_b, viewer))
 }

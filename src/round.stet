@@ -227,6 +227,23 @@ pub spec fn Round.has_same_players_in(self, other: Round) -> Bool {
   }
 }
 
+// A wipe that looks the same to a watcher in two rounds looks the same from a seat too.
+pub proof fn records_match(was_a: Round, was_b: Round, a: Round, b: Round) {
+  claim if a.adds_record(was_a) and b.adds_record(was_b) and a.looks_like(b, none) {
+    every seat: Seat {
+      if was_a.looks_like(was_b, seat) { a.looks_like(b, seat) }
+    }
+  }
+}
+
+pub spec fn Round.adds_record(self, before: Round) -> Bool {
+  @players == before.players
+    and @wipes.last() is some(record)
+    and @wipes == before.wipes + [record]
+    and records_help(record, @players, before.wall, @wall)
+}
+
+// A tally tells its viewer nothing of a rival's faces while the round is under way.
 pub proof fn tallies_match(a: Round, b: Round, seat: Seat, viewer: Seat?) {
   require a.looks_like(b, viewer), a.phase is :turn(_)
   claim if a.tally(seat, viewer) returns x and b.tally(seat, viewer) returns y { x == y }
@@ -236,7 +253,6 @@ pub proof fn tallies_match(a: Round, b: Round, seat: Seat, viewer: Seat?) {
       and if a.credits(wipe, seat, viewer) { wipe.help == b.wipes[at].help }
   }
 
-  prove a.wipes.map(wipe => wipe.seat) == b.wipes.map(wipe => wipe.seat)
   prove a.wipes.count(wipe => wipe.seat == seat) == b.wipes.count(wipe => wipe.seat == seat)
   prove a.wipes.map(wipe => if a.credits(wipe, seat, viewer) { wipe.own_faces() } else { 0 })
     == b.wipes.map(wipe => if b.credits(wipe, seat, viewer) { wipe.own_faces() } else { 0 })
