@@ -26,6 +26,7 @@ Each player connects with any line-by-line client, in a UTF-8 terminal that's 80
 | `look` | see your remaining faces and the wall again |
 | `review` | see how much each wipe of the finished round helped each player |
 | `review bot1` | see the faces that a bot or a person held in that round, and which tile crossed off each |
+| `score` | see how everyone in the room has done since they joined |
 | `who`, `help`, `quit` | list the players and their wins, read the rules, or leave |
 
 Find the tiles where your faces differ, and plan a path through them. A tile such as `▒2▒` is under two layers of grout, and the sponge holds four. It clogs at the first tile that doesn't fit, and smears a layer onto that tile and the rest of the path, which can spoil a rival's route. Clean tiles are free to cross. Faces that don't match a shown tile are crossed off for you, but you still have to be first with the name.
@@ -37,6 +38,14 @@ Every round ends with the review:
     1. ann uncovered A1 B1 and smeared C1.
          ann    ooooxxxx  4 crossed off, 4 left
          bob    oooooxxx  3 crossed off, 5 left
+
+`score` adds up the reviews. Most wins comes first, and then whoever has helped themselves most, less what they did for rivals.
+
+    Player  rounds  wins  wipes  for themselves  for rivals
+    ann          3     2      7              18           4
+    bot1         3     1      6              15           9
+
+The last two columns are faces crossed off. A round's are added when it's over, since they'd give away how close a rival is. If you wipe with no rival still in, as in practice, you see yours at once.
 
 ## What's proved
 
@@ -50,7 +59,7 @@ Every round ends with the review:
 - A player who is still in wins by giving the true face's name, and nobody wins any other way. Naming another face that they have left puts them out, and any other name is refused. A result is final.
 - The turn passes to the next player who is still in. Leaving or missing a second turn puts out just that player, and a player who is out stays out.
 - Each wipe's record has who made it, which tiles it uncovered and smeared, and how many faces every player who was still in had before and after it. Records never change, and the ending that the review is made from holds the round's own face, players and records.
-- The tile that `review NAME` picks for a face contradicts it, and was uncovered by the first wipe that did so. It picks none just when no wipe did.
+- The tile that `review NAME` picks for a face contradicts it, and was uncovered by the first wipe that did so. Of several, it's the first in reading order. It picks none just when no wipe did. The tile that's picked for a board is the same one, whatever is wiped later.
 
 **The room** (src/room.stet and src/hall.stet)
 
@@ -59,6 +68,13 @@ Every round ends with the review:
 - A refused move changes nothing, not even the clock, and the room tells only the sender. Only `start` deals a round, and never over one that's under way.
 - At each deal, whoever wiped first in the last round goes last, and the rest of its players move nearer the front, whoever has joined or left.
 - When a room's messages are delivered, each client gets those addressed to it, in order, and no others. It's only cut off if that would leave it over 128 KB behind.
+
+**The score** (src/counting.stet and src/score.stet)
+
+- Everyone starts at zero. A deal adds one round for each member, and an accepted wipe adds one wipe and the faces in its record to the member who made it. Nothing else changes those four numbers, including a refused wipe or someone else's leaving.
+- There's one row for each member, with their own wins, rounds and wipes. Between rounds it has all their faces too.
+- Rows are ranked by wins, then by `for themselves` minus `for rivals`, and otherwise stay in the order of the line.
+- Asking for the score changes nothing, and only the asker is answered.
 
 **The bots** (src/bots.stet and src/strategy.stet)
 
@@ -70,7 +86,7 @@ Every round ends with the review:
 
 **The secrets** (src/privacy.stet)
 
-- During a round, nothing that a room sends a player or a watcher depends on a tile that hasn't been shown, or on a rival's shortlist. That covers the deal, joining, leaving, seating and dismissing bots, the clock and every command to the room, with their refusals. They learn the tiles that are uncovered, and that a guess was made and whether it was right. They don't learn which face a rival named.
+- During a round, nothing that a room sends a player or a watcher depends on a tile that hasn't been shown, or on a rival's shortlist. That covers the deal, joining, leaving, seating and dismissing bots, the clock and every command to the room, including `score`, with their refusals. They learn the tiles that are uncovered, and that a guess was made and whether it was right. They don't learn which face a rival named.
 - That holds when the rival is a bot: they learn its moves, and not even whether it's down to one face.
 - A bot's move, and when it falls due, don't depend on a tile that hasn't been shown or on another player's shortlist, except that another bot's move may come first.
 
@@ -90,6 +106,7 @@ Every round ends with the review:
 ## What's only tested
 
 - That the screens, the news and the review draw those facts correctly, and that the review's totals add up.
+- That the score's table draws its rows correctly, and what its last two columns show during a round, beyond keeping secrets. It's compared with a score that's kept move by move.
 - That each connection speaks for its own member and is written its own messages, so that no rival's face or hidden tile reaches it.
 - That a room passes a valid wipe, a wrong name or a departure on to the round, and that every face's name can be typed.
 - That deals don't repeat, that players' lists differ, and that a list doesn't give the true face away by its place or by being the most average.
