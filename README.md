@@ -58,44 +58,45 @@ The last two columns are faces crossed off. A round's are added when it's over, 
 - A path is accepted exactly when it's a chain of 1 to 6 different tiles. A wipe is accepted exactly when it's that player's turn and it shows a new tile. It uncovers as much of its path as the sponge holds, smears the rest, and changes no other tile.
 - A player who is still in wins by giving the true face's name, and nobody wins any other way. Naming another face that they have left puts them out, and any other name is refused. A result is final.
 - The turn passes to the next player who is still in. Leaving or missing a second turn puts out just that player, and a player who is out stays out.
-- Each wipe's record has who made it, which tiles it uncovered and smeared, and how many faces every player who was still in had before and after it. Records never change, and the ending that the review is made from holds the round's own face, players and records.
-- The tile that `review NAME` picks for a face contradicts it, and was uncovered by the first wipe that did so. Of several, it's the first in reading order. It picks none just when no wipe did. The tile that's picked for a board is the same one, whatever is wiped later.
+- Each wipe is recorded: who made it, which tiles it uncovered and smeared, and how many faces each player who was still in had before and after it. A record never changes, and a finished round hands over its own true face, players and records for the review.
+- The tile that's given for a crossed-off face, as in `Opal by D9`, comes from the first wipe that contradicted the face. If several of that wipe's tiles did, it's the first in reading order. Later wipes don't change it, so the board and `review NAME` get the same tile.
 
 **The room** (src/room.stet and src/hall.stet)
 
 - Anyone gets in whose name is free, if the room has fewer than six people. If it's full, just the newest bot leaves, as any leaver does. A newcomer has no seat in the current round, even under a leaver's name.
 - A member wipes, names and leaves only for the seat that was dealt to their name. Their wins go up by one exactly when they're first to name the true face.
 - A refused move changes nothing, not even the clock, and the room tells only the sender. Only `start` deals a round, and never over one that's under way.
-- At each deal, whoever wiped first in the last round goes last, and the rest of its players move nearer the front, whoever has joined or left.
-- When a room's messages are delivered, each client gets those addressed to it, in order, and no others. It's only cut off if that would leave it over 128 KB behind.
+- At each deal, whoever had the first turn in the last round goes last. That round's other players move nearer the front, whoever has joined or left.
+- Each message is queued, in order, for the player it's addressed to and for nobody else. A queue only overflows, which cuts its player off, if it would hold over 128 KB.
 
 **The score** (src/counting.stet and src/score.stet)
 
-- Everyone starts at zero. A deal adds one round for each member, and an accepted wipe adds one wipe and the faces in its record to the member who made it. Nothing else changes those four numbers, including a refused wipe or someone else's leaving.
-- There's one row for each member, with their own wins, rounds and wipes. Between rounds it has all their faces too.
-- Rows are ranked by wins, then by `for themselves` minus `for rivals`, and otherwise stay in the order of the line.
+- Everyone starts at zero. A deal counts one round for each member. An accepted wipe counts once, with the faces that it crossed off, for the member who made it. Nothing else counts as a round, a wipe or a face, and someone else's leaving takes none away.
+- There's one row for each member, with their own wins, rounds and wipes. Between rounds it has all their faces too. During a round the faces can lag, so a row may jump when the round ends, even if it ends because someone left.
+- Rows are ranked by wins, then by `for themselves` minus `for rivals`, and otherwise stay in the order of `who`.
 - Asking for the score changes nothing, and only the asker is answered.
 
 **The bots** (src/bots.stet and src/strategy.stet)
 
 - A bot is seated at the back of the line unless the room is full, and dismissed only between rounds. Neither changes the round, and a person can't be dismissed.
-- A move that's due is one that the round allows: a wipe on the bot's own turn that starts at a tile that hasn't been shown, or the true face's name when that's the only face it has left.
+- A bot only picks a legal move. It wipes on its own turn, starting at a tile that hasn't been shown. It names only the true face, and only when that's the last one it has.
 - A wipe falls due 3 seconds into a bot's turn, unless every tile has been shown, and then the bot is waiting to name the face. The turn clock never runs out on a bot.
 - A naming falls due 5 or 20 seconds after the move that left the bot one face. Nothing restarts that wait, and a deal cancels it.
 - The next move is the one that fell due first. At a tie it's a naming, and then the earlier seat's.
 
 **The secrets** (src/privacy.stet)
 
-- During a round, nothing that a room sends a player or a watcher depends on a tile that hasn't been shown, or on a rival's shortlist. That covers the deal, joining, leaving, seating and dismissing bots, the clock and every command to the room, including `score`, with their refusals. They learn the tiles that are uncovered, and that a guess was made and whether it was right. They don't learn which face a rival named.
-- That holds when the rival is a bot: they learn its moves, and not even whether it's down to one face.
+- During a round, you're told the moves: who wiped where, the tiles that were uncovered, who guessed, and whether they were right. Beyond those, nothing that a room sends you depends on a hidden tile, on a rival's shortlist or on which wrong face a rival named.
+- That holds whether you're playing or watching, and whether the rival is a person or a bot. It covers the deal, joining, leaving, seating and dismissing bots, the clock, and every command to the room, including `score` and any refusal.
 - A bot's move, and when it falls due, don't depend on a tile that hasn't been shown or on another player's shortlist, except that another bot's move may come first.
 
 ### Where the proofs stop
 
 - They're about calls that return. They don't rule out a panic, or say that dealing always finishes.
 - They stop at the round's facts and the room's messages. Drawing those facts, reading commands and writing to sockets are only tested.
+- The moves themselves can give things away. A bot's wipe shows where its faces differ. With one face left it wipes the first tile that hasn't been shown, such as A1, so you can often tell that it's about to name the face.
 - The proof of secrecy takes the wall and your own shortlist as things that you may know. That those don't hint at the true face isn't proved. A deal comes from a fresh 64-bit seed and a generator that isn't cryptographic, so someone who worked out the seed would know the face.
-- They say which bot's move is due. That the hall then makes it, within a second and by the same call as a person's, is only tested.
+- The proofs say which bot's move is due. That the server then makes it, within a second and under the same rules as a person's, is only tested.
 - The proof of secrecy says nothing of how long a reply or a bot's search takes, or of players who compare their lists. There are no accounts, so one person with two connections can do that, and win before the first wipe.
 
 ## What's checked at run time
@@ -108,7 +109,7 @@ The last two columns are faces crossed off. A round's are added when it's over, 
 - That the screens, the news and the review draw those facts correctly, and that the review's totals add up.
 - That the score's table draws its rows correctly, and what its last two columns show during a round, beyond keeping secrets. It's compared with a score that's kept move by move.
 - That each connection speaks for its own member and is written its own messages, so that no rival's face or hidden tile reaches it.
-- That a room passes a valid wipe, a wrong name or a departure on to the round, and that every face's name can be typed.
+- That a room passes a wrong name or a departure on to the round, and that every face's name can be typed.
 - That deals don't repeat, that players' lists differ, and that a list doesn't give the true face away by its place or by being the most average.
 - Which wipe a bot chooses. A sharp one's is compared with a search of every legal wipe.
 - That a bot takes the lowest free name, that later bots get higher ids, and that a room closes with its last person.
