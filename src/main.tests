@@ -873,3 +873,22 @@ test "of players who wipe a tile and ask for the score at once, just one is coun
     expect score_of("cy") == ["ann 1 0 1 0 0", "bob 1 0 0 0 0", "cy 1 0 0 0 0"]
   })
 }
+
+test "a name that arrives just after the next deal is refused" with scenarios {
+  with_server(() => {
+    seat(["ann", "bob"])
+    var lists = start(["ann", "bob"])
+    for _ in 0..5 {
+      dealt = send("ann", "name {true_face(lists).title}\nstart\n")
+      _ = receive("bob")
+      for face in lists[1] {
+        expect send("bob", "name {face.title}\n") == "! No face on your shortlist has that name.\n"
+      }
+
+      expect receive("ann") == ""
+      screen = send("bob", "look\n")
+      expect screen.ends_with("You have 8 faces left.\n")
+      lists = [faces(dealt).last_items(8), faces(screen)]
+    }
+  })
+}
