@@ -180,6 +180,15 @@ pub fn Room.act(
   claim before Round.deal(_, _) { action is :start and not (old self).is_in_round() }
   claim if action is :start and (old self).is_in_round() { identical(self, old self) }
 
+  // A name that was meant for the last round means nothing in the next, so it's refused.
+  claim if action is :start and not (old self).is_in_round() {
+    every name: Text {
+      if old @latest is some(previous) and previous.has_face_called(name) {
+        @latest is some(game) and not game.has_face_called(name)
+      }
+    }
+  }
+
   // Whoever comes and goes, nobody is kept from the first wipe or gets it again ahead of the rest.
   claim if action is :start and not (old self).is_in_round() {
     every was in old @members, member in @members {

@@ -146,6 +146,11 @@ pub spec fn Round.is_seat_of(self, seat: Seat, name: Str) -> Bool {
   seat < @players.size and @players[seat].name == name
 }
 
+// Whether a face on anyone's list has this name, whatever case it's typed in.
+pub spec fn Round.has_face_called(self, name: Str) -> Bool {
+  any player in @players, face in player.shortlist { face.name.lower_ascii() == name.lower_ascii() }
+}
+
 // Only a face that remains on the player's own list can be named.
 pub spec fn Round.may_name(self, seat: Seat, name: Str) -> Bool {
   @phase is :turn(_)
@@ -471,6 +476,7 @@ pub fn Round.name_face(edit self, seat: Seat, name: Str) fails Refusal {
   claim if @phase is :won(winner) { winner == seat or @phase == old @phase }
 
   claim succeeds == (old self).may_name(seat, name)
+  claim if not (old self).has_face_called(name) { fails }
   claim if @phase == :won(seat) { @players == old @players }
   claim if succeeds and @phase != :won(seat) {
     @players[seat].standing is :named_wrong(face)
