@@ -18,11 +18,13 @@
 10. A bot is bound by the same rules of wiping and naming as I am, never names a wrong face, and never stalls a round.
 11. The score counts no wipe twice, or for anyone but the player who made it.
 12. Asking for the score changes nothing, and nobody else hears of it.
+13. A name from my room's previous round never puts me out of this one, or wins it.
 
 ## Other rules that a player would notice
 
 - A face can be named on anyone's turn, and the first right name to reach the server wins.
 - A wrong name puts the player out of the round.
+- A face's name is 3 or 4 letters, and gives no hint of which face is true. No face has a name that was on any list in its room's previous round, even a leaver's.
 - A smear hides a tile again, but the faces that the tile crossed off stay crossed off.
 - Players are trusted. Nothing stops one person from joining twice and comparing lists.
 - A deal comes from a fresh 64-bit seed and a generator that isn't meant for secrets, and that's enough.

@@ -31,6 +31,8 @@ Each player connects with any line-by-line client, in a UTF-8 terminal that's 80
 
 Find the tiles where your faces differ, and plan a path through them. A tile such as `▒2▒` is under two layers of grout, and the sponge holds four. It clogs at the first tile that doesn't fit, and smears a layer onto that tile and the rest of the path, which can spoil a rival's route. Clean tiles are free to cross. Faces that don't match a shown tile are crossed off for you, but you still have to be first with the name.
 
+A round uses none of the names from the one before, so a name that arrives just after the next deal is refused. But a name that's two deals late, or a late wipe, counts in the round that it reaches.
+
 A bot sees only what you would in its seat, and wipes 3 seconds into its turn. An easy one wipes the first tile where its faces differ, and a sharp one finds the path that leaves it the fewest on average. Neither guesses. Once it has one face left, a sharp bot names it after 5 seconds and an easy one after 20, so you can still get there first. In a full room, the newest bot gives up its seat to a person.
 
 Every round ends with the review:
@@ -66,6 +68,7 @@ The last two columns are faces crossed off. A round's are added when it's over, 
 - Anyone gets in whose name is free, if the room has fewer than six people. If it's full, just the newest bot leaves, as any leaver does. A newcomer has no seat in the current round, even under a leaver's name.
 - A member wipes, names and leaves only for the seat that was dealt to their name. Their wins go up by one exactly when they're first to name the true face.
 - A refused move changes nothing, not even the clock, and the room tells only the sender. Only `start` deals a round, and never over one that's under way.
+- No face has a name that was on any list in the room's previous round, so such a name is refused.
 - At each deal, whoever had the first turn in the last round goes last. That round's other players move nearer the front, whoever has joined or left.
 - Each message is queued, in order, for the player it's addressed to and for nobody else. A queue only overflows, which cuts its player off, if it would hold over 128 KB.
 
@@ -102,14 +105,14 @@ The last two columns are faces crossed off. A round's are added when it's over, 
 ## What's checked at run time
 
 - That a connection acts only in a room that it's a member of, and doesn't join it twice.
-- That there's a name for each face of a gallery, and for each bot.
+- That there's a name for each face of a gallery that the last round didn't use, and for each bot.
 
 ## What's only tested
 
 - That the screens, the news and the review draw those facts correctly, and that the review's totals add up.
 - That the score's table draws its rows correctly, and what its last two columns show during a round, beyond keeping secrets. It's compared with a score that's kept move by move.
 - That each connection speaks for its own member and is written its own messages, so that no rival's face or hidden tile reaches it.
-- That a room passes a wrong name or a departure on to the round, and that every face's name can be typed.
+- That a room passes a wrong name or a departure on to the round, and that every face's name is 3 or 4 letters and can be typed.
 - That deals don't repeat, that players' lists differ, and that a list doesn't give the true face away by its place or by being the most average.
 - Which wipe a bot chooses. A sharp one's is compared with a search of every legal wipe.
 - That a bot takes the lowest free name, that later bots get higher ids, and that a room closes with its last person.

@@ -9,12 +9,17 @@ pub const shortlist_size = 8
 // How many features vary within one shortlist. With more, one wipe too often settles a round.
 const features_in_doubt = 4
 
-// A full gallery takes 43. They're short, since players race to type them.
+// A full gallery takes 43, and the next needs 43 others. They're short, since players race to type
+// them.
 const names: List<Text> = [
-  "Ada", "Alma", "Ari", "Bea", "Bram", "Cal", "Cleo", "Dara", "Dov", "Edda", "Emil", "Fay",
-  "Finn", "Gia", "Gus", "Hal", "Hugo", "Ida", "Ivo", "Jas", "Juno", "Kai", "Kit", "Lev",
-  "Lux", "Mira", "Moss", "Ned", "Nia", "Odo", "Opal", "Pax", "Pia", "Quin", "Rex", "Rue",
-  "Sol", "Suki", "Tam", "Teo", "Una", "Uri", "Val", "Wren", "Xan", "Yara", "Zed", "Zoe",
+  "Abe", "Ada", "Alma", "Anya", "Ari", "Asa", "Bea", "Bess", "Bram", "Cal", "Cato", "Cleo",
+  "Cora", "Cyd", "Dara", "Dex", "Dina", "Dov", "Edda", "Emil", "Enzo", "Eve", "Fay", "Fern",
+  "Finn", "Fox", "Gia", "Gil", "Gus", "Gwen", "Hal", "Hana", "Hugo", "Huw", "Ida", "Ike",
+  "Inez", "Ivo", "Jas", "Jem", "Joy", "Jude", "Juno", "Kai", "Kira", "Kit", "Knox", "Lars",
+  "Lev", "Lia", "Lou", "Lux", "Mae", "Max", "Milo", "Mira", "Moss", "Ned", "Nell", "Nia",
+  "Noor", "Odo", "Olga", "Opal", "Otto", "Pax", "Peg", "Pia", "Pip", "Quin", "Rafa", "Rex",
+  "Rue", "Sid", "Sol", "Suki", "Sven", "Tam", "Teo", "Tess", "Tova", "Ugo", "Una", "Uri",
+  "Val", "Vera", "Vic", "Walt", "Wren", "Wyn", "Xan", "Yara", "Yves", "Zed", "Zia", "Zoe",
 ]
 
 // The build works this out, so that proofs can rely on it.
@@ -42,6 +47,10 @@ pub spec fn has_distinct_names(shortlist: [Face]) -> Bool {
   }
 }
 
+pub spec fn is_new(name: Str, previous: [Face]) -> Bool {
+  every face in previous { face.name.lower_ascii() != name.lower_ascii() }
+}
+
 spec fn are_distinct(pool: [Text]) -> Bool {
   every name in pool {
     pool.count(other => other.lower_ascii() == name.lower_ascii()) == 1
@@ -52,22 +61,34 @@ spec fn is_taken(name: Str, unused_names: [Text]) -> Bool {
   every other in unused_names { other.lower_ascii() != name.lower_ascii() }
 }
 
-pub fn Gallery.invent(edit rng: Rng, players: Int) -> Gallery {
+// `previous` is the faces of the round before, whose names aren't used again.
+pub fn Gallery.invent(edit rng: Rng, players: Int, previous: [Face]) -> Gallery {
   require 1 <= players <= max_players
   claim result.shortlists.size == players
+  claim every shortlist in result.shortlists, face in shortlist { is_new(face.name, previous) }
 
   prove are_names_distinct
-  var unused_names = copy names
+  var unused_names = new_names(names, previous)
   rng.shuffle(edit unused_names)
   sketch = Sketch.invent(edit rng)
   truth = Face { name: take_name(edit unused_names), portrait: sketch.paint() }
 
   var shortlists = List<List<Face>>()
   for _ in 0..players {
+    invariant every name in unused_names { is_new(name, previous) }
+
     shortlists.push(invent_shortlist(edit rng, edit unused_names, sketch, truth))
   }
 
   Gallery { truth, shortlists }
+}
+
+fn new_names(pool: [Text], previous: [Face]) -> List<Text> {
+  proved require are_distinct(pool)
+  claim are_distinct(result) and every name in result { is_new(name, previous) }
+
+  stale = Set.of(previous.map(face => face.name.lower_ascii()))
+  pool.filter(name => not stale.has(name.lower_ascii()))
 }
 
 // Gives a few features a second look each, and picks among the combinations evenly. The true face
@@ -83,6 +104,8 @@ fn invent_shortlist(
   claim are_distinct(unused_names) and is_taken(truth.name, unused_names)
   claim is_fair(result, truth)
   claim has_distinct_names(result)
+  claim every face in result { face == truth or (old unused_names).has(face.name) }
+  claim every name in unused_names { (old unused_names).has(name) }
 
   alterations = true_sketch.pick_alterations(edit rng, features_in_doubt)
   var faces: List<Face> = [truth]
@@ -110,5 +133,5 @@ fn take_name(edit unused_names: List<Text>) -> Text {
   claim old unused_names == unused_names + [result]
   claim are_distinct(unused_names) and is_taken(result, unused_names)
 
-  unused_names.pop() else panic("there's a name for each face of a full gallery")
+  unused_names.pop() else panic("there's a name for each face of two full galleries")
 }

@@ -6,7 +6,7 @@ fn distance(a: Face, b: Face) -> Int {
 
 test "a full gallery has fair shortlists of similar faces, and no two are alike" (seed: u32) {
   var rng = random.new(seed)
-  gallery = Gallery.invent(edit rng, max_players)
+  gallery = Gallery.invent(edit rng, max_players, [])
   for at, shortlist in gallery.shortlists {
     expect shortlist.count(face => face.portrait == gallery.truth.portrait) == 1
     expect Set.of(shortlist.map(face => face.name.lower_ascii())).size == 8
@@ -21,8 +21,9 @@ test "a full gallery has fair shortlists of similar faces, and no two are alike"
   }
 }
 
-test "every face's name can be typed" {
+test "every face's name is 3 or 4 letters, and can be typed" {
   for name in names {
+    expect 3 <= name.size <= 4 and name.bytes.all(b => b.is_letter())
     expect command.parse("name {name}") == :act(:name_face(name.lower_ascii()))
   }
 }
@@ -31,8 +32,9 @@ test "every face's name can be typed" {
 test "a shortlist doesn't give the true face away by its place, or as the most or least average" {
   var rng = random.new(1)
   var by_place = List.filled(shortlist_size, 0), most_average = 0, least_average = 0
+  var faces = List<Face>()
   for _ in 0..800 {
-    gallery = Gallery.invent(edit rng, 1)
+    gallery = Gallery.invent(edit rng, 1, previous: faces)
     faces = gallery.shortlists[0]
     by_place[faces.find(gallery.truth) else panic("it's on the list")] += 1
     ranked = faces.sorted_by(face => faces.sum(other => distance(face, other)))

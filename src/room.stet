@@ -177,7 +177,7 @@ pub fn Room.act(
 
   // Anyone can start a round, but nobody can deal away one that's under way.
   claim if action is :start { @is_in_round() }
-  claim before Round.deal(_, _) { action is :start and not (old self).is_in_round() }
+  claim before Round.deal(_, _, _) { action is :start and not (old self).is_in_round() }
   claim if action is :start and (old self).is_in_round() { identical(self, old self) }
 
   // A name that was meant for the last round means nothing in the next, so it's refused.
@@ -345,7 +345,7 @@ fn Room.deal(edit self, now: MonotonicTime, seed: u64) -> List<Message> {
   carry_forward(edit @members, @latest)
   names = assign_seats(edit @members)
   var rng = random.new(seed)
-  @latest = Round.deal(edit rng, names)
+  @latest = Round.deal(edit rng, names, @latest)
   @sure_since = List.filled(names.size, none)
   @rounds_dealt += 1
   @turn_began = now

@@ -117,7 +117,8 @@ spec fn is_same_deal(a: Round, b: Round) -> Bool {
   }
 }
 
-pub fn Round.deal(edit rng: Rng, names: [Text]) -> Round {
+// A name that was meant for the `previous` round may arrive in this one, so they share none.
+pub fn Round.deal(edit rng: Rng, names: [Text], previous: Round?) -> Round {
   require 1 <= names.size <= gallery.max_players
   claim result.phase == :turn(0) and result.wall.shown.all(tile => tile is none)
   claim every seat in 0..names.size { not result.has_only_truth(seat) }
@@ -126,7 +127,11 @@ pub fn Round.deal(edit rng: Rng, names: [Text]) -> Round {
     player.name == names[seat] and player.standing is :playing and player.missed_turns == 0
   }
 
-  faces = Gallery.invent(edit rng, names.size)
+  claim every name: Text {
+    if previous is some(last) and last.has_face_called(name) { not result.has_face_called(name) }
+  }
+
+  faces = Gallery.invent(edit rng, names.size, previous?.faces() else [])
   players = List.filled_by(names.size, seat => Player {
     name: names[seat],
     shortlist: faces.shortlists[seat],
@@ -134,6 +139,8 @@ pub fn Round.deal(edit rng: Rng, names: [Text]) -> Round {
 
   Round { truth: faces.truth, players, wall: Wall.plaster(edit rng) }
 }
+
+fn Round.faces(self) -> List<Face> { @players.flat_map(player => player.shortlist) }
 
 pub fn Round.is_over(self) -> Bool { @phase is not :turn(_) }
 

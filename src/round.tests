@@ -2,7 +2,7 @@ import ./grid { Spot }
 
 fn dealt(players: Int, seed: Int = 1) -> Round {
   var rng = random.new(seed)
-  Round.deal(edit rng, List.filled_by(players, seat => "p{seat}"))
+  Round.deal(edit rng, List.filled_by(players, seat => "p{seat}"), none)
 }
 
 fn Round.wrong_name(self, seat: Seat) -> Text {

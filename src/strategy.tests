@@ -107,7 +107,7 @@ test "a sharp bot's wipe is the best of all legal wipes, on fresh, smeared and c
   seed = each(0..12)
   wipe_count = each(0, 15, 60, 200)
   var rng = random.new(seed * 1000 + wipe_count)
-  dealt = Gallery.invent(edit rng, 1)
+  dealt = Gallery.invent(edit rng, 1, [])
   var mosaic = Wall.plaster(edit rng), faces = copy dealt.shortlists[0]
 
   // Rivals wipe at random, but never settle the round for the bot.
