@@ -892,3 +892,38 @@ test "a name that arrives just after the next deal is refused" with scenarios {
     }
   })
 }
+
+const away_line = "You're away. Type back to be dealt in.\n"
+
+fn wrong_face(shortlists: [List<Drawing>], seat: Int) -> Drawing {
+  shortlists[seat].filter(face => face != true_face(shortlists))[0]
+}
+
+test "someone who has walked away sits out the next round" with scenarios {
+  with_turn_time(2s, () => {
+    seat(["ann", "bob"])
+    lists = start(["ann", "bob"])
+    _ = await("ann", "name {wrong_face(lists, 0).title}\n", "Type start for another round.")
+    _ = receive("bob")
+    dealt = send("ann", "who\nstart\n")
+    expect dealt.contains("Round 2. The order is ann. ")
+    expect dealt.starts_with("In room main: ann, bob (away).\n")
+
+    screen = receive("bob")
+    expect drawings(screen).map(it => it.title) == ["THE WALL"]
+    expect screen.ends_with("Waiting for ann to wipe.\n{away_line}")
+
+    // Alone, she can't tell which face is wrong. Either way, the round ends at once.
+    ending = send("ann", "name {faces(dealt)[0].title}\n")
+    expect ending.ends_with("Type start for another round.\n")
+    expect score_of("ann")
+      == if ending.contains("and wins!") {
+        ["ann 2 1 0 0 0", "bob 1 0 0 0 0"]
+      } else {
+        ["bob 1 0 0 0 0", "ann 2 0 0 0 0"]
+      }
+
+    _ = receive("bob")
+    expect send("bob", "start\n").contains("Round 3. The order is bob, ann.")
+  })
+}
