@@ -547,3 +547,126 @@ test "whoever comes and goes, the score agrees with one that's kept move by move
     }
   }
 }
+
+// Who is in line and who is away, as someone who follows the ticket's words would note it down.
+data Register {
+  line: List<Text> = [],
+  away: Set<Text> = Set(),
+  first_wiper: Text? = none,
+  rounds: Map<Text, Int> = Map(),
+}
+
+fn Register.add(edit self, name: Str) {
+  @line.push(name)
+  @rounds[name] = 0
+}
+
+fn Register.remove(edit self, name: Str) {
+  @line.retain(other => other != name)
+  @away.swap_remove(name)
+  if @first_wiper == name { @first_wiper = none }
+}
+
+// Returns the order of the new round.
+fn Register.deal(edit self) -> List<Text> {
+  if @first_wiper is some(last) { @line = @line.filter(name => name != last) + [last] }
+  order = @line.filter(name => not @away.has(name))
+  @first_wiper = order[0]
+  for name in order { @rounds.increment(name) }
+  order
+}
+
+// The person `id` types this line.
+fn Room.hear(edit self, edit register: Register, id: ClientId, line: Str) -> List<Message> {
+  name = "p{Int(id)}"
+  :act(action) = command.parse(line.bytes) catch _ { return [] } else return []
+  sent = @act(id, action, Clock.monotonic(), u64(@rounds_dealt))
+  is_accepted = not sent[0].text.starts_with("! ")
+  if line == "back" {
+    expect is_accepted == register.away.has(name)
+    expect sent.map(it => it.to) == if is_accepted { @people().map(it => it.id) } else { [id] }
+    expect sent.all(message => (message.text == "{name} is back.\n") == is_accepted)
+  }
+
+  if is_accepted and line.cut(' ').0 is "back" | "wipe" | "name" | "start" {
+    register.away.swap_remove(name)
+  }
+
+  if is_accepted and line == "start" {
+    order = register.deal()
+    expect sent.any(message => message.text.contains("The order is {order.join(", ")}. "))
+    for person in @people() { expect @is_playing(person.id) == order.has(person.name) }
+  }
+
+  sent
+}
+
+// A bot moves, or else a person's turn runs out.
+fn Room.let_time_pass(edit self, edit register: Register) -> List<Message> {
+  later = Clock.monotonic() + 1h
+  if @due_move(later) is some(move) { return @act(move.bot, move.action, Clock.monotonic(), 0) }
+  if @game().phase is :turn(seat) { register.away.add(@game().player_name(seat)) }
+  @end_overdue_turn(later)
+}
+
+fn Register.expect_shown(self, room: Room, sent: [Message]) {
+  labels = room.roll_call().replace("\n", " ").replace("(away, ", "(away) ").replace(".", ",")
+  expect room.members.map(member => member.name) == @line
+  for name in @line { expect labels.contains(" {name} (away)") == @away.has(name) }
+  for row in room.score_rows(none) { expect @rounds.get(row.name) == row.tally.rounds }
+
+  for message in sent {
+    is_prompt = ["Your turn.", "Waiting for", "Type start for"].any(it => message.text.contains(it))
+    is_away = @away.has("p{Int(message.to)}")
+    expect message.text.ends_with("\nYou're away. Type back to be dealt in.\n")
+      == (is_prompt and is_away)
+    expect not (is_away and message.text.contains("You'll be dealt"))
+  }
+}
+
+type Regular = Int where 0 <= it < 4
+type Typed = back | start | look | score | who | review | wipe(Spot) | name(Pick)
+type Attendance = types(Regular, Typed) | comes_or_goes(Regular) | bot | time | much_time
+type Attendances = List<Attendance> where it.size <= 60
+
+test "whatever people do, just those who aren't away are dealt in, in the order of the line" (
+  attendances: Attendances,
+) {
+  var room = room_of(["p0", "p1", "p2"]), register = Register {}
+  for member in room.members { register.add(member.name) }
+  _ = room.hear(edit register, ann, "start")
+
+  for attendance in attendances + [:much_time, :types(0, :start)] {
+    sent: List<Message> = match attendance {
+      :types(number, _) | :comes_or_goes(number) if not register.line.has("p{number}") => {
+        register.add("p{number}")
+        room.join(ClientId(number), "p{number}", Clock.monotonic())
+      }
+      :comes_or_goes(number) => {
+        register.remove("p{number}")
+        room.leave(ClientId(number), Clock.monotonic())
+      }
+      :types(number, typed) => room.hear(edit register, ClientId(number), match typed {
+        :wipe(spot) => "wipe {grid.spot_name(spot)}"
+        :name(pick) => "name {room.shortlist_names(ClientId(number)).get(pick) else "nobody"}"
+        else => "{typed}"
+      })
+      :bot if register.line.has("bot1") => []
+      :bot => {
+        register.add("bot1")
+        room.seat_bot(ann, ClientId(9), :easy)
+      }
+      :time => room.let_time_pass(edit register)
+      :much_time => {
+        while room.is_in_round() {
+          news = room.let_time_pass(edit register)
+          register.expect_shown(room, news)
+        }
+
+        []
+      }
+    }
+
+    register.expect_shown(room, sent)
+  }
+}
