@@ -19,6 +19,7 @@
 11. The score counts no wipe twice, or for anyone but the player who made it.
 12. Asking for the score changes nothing, and nobody else hears of it.
 13. A name from my room's previous round never puts me out of this one, or wins it.
+14. I'm dealt into a round exactly if I'm in the room and not away. Being away takes nothing off my score.
 
 ## Other rules that a player would notice
 
@@ -30,7 +31,7 @@
 - A deal comes from a fresh 64-bit seed and a generator that isn't meant for secrets, and that's enough.
 - A name of a player or a room is 1 to 12 letters or digits, and is shown in lower case. Case never matters in a command.
 - Anyone in a room may start a round. Whoever joins during one watches the wall, and is dealt into the next.
-- The first wipe moves along by one player each round: at a deal, whoever last had it goes to the back of the line. A newcomer joins at the back too, and `who` lists the line in order.
+- The first wipe moves along by one player each round: at a deal, whoever last had it goes to the back of the line, even if they're away, and the first in line who isn't away wipes first. A newcomer joins at the back too, and `who` lists the line in order.
 - Grout starts 1 to 3 layers deep, and a smear never takes it past 4, so a fresh sponge can uncover any tile.
 - A wipe can't go over a tile twice, and has to uncover one that hasn't been shown yet. So a round has at most 70 wipes.
 - Naming a face that's crossed off, or isn't on your list, is refused and costs nothing.
@@ -45,6 +46,13 @@
 - The roll call and a round's opening line wrap between players, to fit 80 columns.
 - A refusal begins with `!`, and leaves the connection open. A line of over 256 bytes closes it, and so does falling 128 KB behind in reading.
 - A connection that has sent nothing for 30 minutes is closed, but not while its player is still in a round. Waiting counts as silence, so a watcher or a player who is out can be disconnected during a long round, and a long-silent player as it ends.
+
+### Being away
+
+- A person is away from when their turn runs out until they type `back`, or have a wipe, a name (right or wrong) or a `start` accepted. Nothing else ends it, and it makes no difference to the round that they're in.
+- `back` tells the room `bob is back.`, and is refused from someone who isn't away. The other ways of coming back aren't announced.
+- Whoever is away at a deal watches that round, even if they then come back, and it isn't counted for them. They keep their seat, their score and their place in the line.
+- The roll call shows `bob (away)`, or `bob (away, 2 wins)`. Each prompt to him ends with the line `You're away. Type back to be dealt in.`, and none promises him the next round.
 
 ### The score
 

@@ -20,7 +20,8 @@ Each player connects with any line-by-line client, in a UTF-8 terminal that's 80
 | `join ann`, or `join ann attic` | take a seat in the room "main", or in another |
 | `bot easy`, or `bot sharp` | seat a computer player in your room |
 | `dismiss bot1` | make a bot leave, between rounds |
-| `start` | deal a round to everyone in the room. Alone, it's practice |
+| `start` | deal a round to everyone in the room who isn't away. Alone, it's practice |
+| `back` | be dealt in again, after your turn has run out |
 | `wipe C4 C5 D5` | on your turn, drag the sponge over 1 to 6 tiles, each sharing a side with the one before |
 | `name Opal` | name the face, on anyone's turn. If you're wrong, you're out of the round |
 | `look` | see your remaining faces and the wall again |
@@ -30,6 +31,8 @@ Each player connects with any line-by-line client, in a UTF-8 terminal that's 80
 | `who`, `help`, `quit` | list the players and their wins, read the rules, or leave |
 
 Find the tiles where your faces differ, and plan a path through them. A tile such as `▒2▒` is under two layers of grout, and the sponge holds four. It clogs at the first tile that doesn't fit, and smears a layer onto that tile and the rest of the path, which can spoil a rival's route. Clean tiles are free to cross. Faces that don't match a shown tile are crossed off for you, but you still have to be first with the name.
+
+If your turn runs out, you're away. You can finish that round, but you only watch the next ones, and keep your score and your place in the line. Type `back`, or wipe, name a face or start a round, and you're dealt in again.
 
 A round uses none of the names from the one before, so a name that arrives just after the next deal is refused. But a name that's two deals late, or a late wipe, counts in the round that it reaches.
 

@@ -13,6 +13,7 @@ pub type Action =
   | who
   | score
   | start
+  | back
   | look
   | review
   | review_player(Name)
@@ -51,7 +52,8 @@ pub const help = """
     join NAME [ROOM]  take a seat, in the room "main" unless you give another
     bot easy          seat a computer player, or a better one with bot sharp
     dismiss NAME      make a bot leave, between rounds
-    start             deal a round to everyone in your room
+    start             deal a round to everyone in your room who isn't away
+    back              be dealt in again. If your turn runs out, you're away
     wipe C4 C5 D5     on your turn, drag the sponge over 1 to {max_path_size} tiles in a chain
     name FACE         on anyone's turn, name the face. If you're wrong, you're out
     look              show your shortlist and the wall again
@@ -79,6 +81,7 @@ pub fn parse(line: [u8]) -> Command fails Misread {
     ["dismiss", bot] => :dismiss(parse_name(bot))
     ["dismiss", ..] => fail Misread { hint: "Type dismiss, and then the name of a bot." }
     ["start"] => :act(:start)
+    ["back"] => :act(:back)
     ["wipe", ..] => :act(:wipe(parse_path(words[1..])))
     ["name", face] => :act(:name_face(face))
     ["name", ..] => fail Misread { hint: "Type name, and then the name above one of your faces." }

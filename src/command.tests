@@ -18,6 +18,9 @@ expect parse("dismiss") fails Misread { .. }
 expect parse(" SCORE ") == :act(:score)
 expect parse("score bob") fails Misread { .. }
 expect help.lines().any(line => line.starts_with("  score "))
+expect parse("Back") == :act(:back)
+expect parse("back bob") fails Misread { .. }
+expect help.lines().any(line => line.starts_with("  back "))
 expect help.lines().all(line => line.char_count() <= 80)
 
 test "any bytes are a command or get a hint of one plain line" (line: List<u8>) {

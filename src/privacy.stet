@@ -409,8 +409,8 @@ proof fn screens_match(a: Room, b: Room, viewer: ClientId) {
       and b.latest is some(twin) {
     every member in a.members {
       if member.id == viewer
-          and screen.prompt(game, member.seat) returns x
-          and screen.prompt(twin, member.seat) returns y {
+          and screen.prompt(game, member.seat, member.is_away) returns x
+          and screen.prompt(twin, member.seat, member.is_away) returns y {
         x == y
       }
     }
@@ -466,7 +466,7 @@ proof fn welcomes_match(a: Room, b: Room, viewer: ClientId, name: Name) {
   claim if a.welcome(name) returns x and b.welcome(name) returns y { x == y }
 
   screens_match(a, b, viewer)
-  prove if a.look(none) returns x and b.look(none) returns y { x == y }
+  prove if a.look(none, false) returns x and b.look(none, false) returns y { x == y }
   prove every greeting: Text {
     if a.roll_call(greeting) returns x and b.roll_call(greeting) returns y { x == y }
   }

@@ -24,15 +24,16 @@ pub type JoinRefusal = name_taken | room_full
 data Member {
   id: ClientId,
   name: Name,
-  skill: Skill? = none,  // none for a person
-  seat: Seat? = none,    // none for someone who joined after the latest round was dealt
+  skill: Skill? = none,   // none for a person
+  seat: Seat? = none,     // none for someone who wasn't dealt into the latest round
+  is_away: Bool = false,  // from when their turn runs out, until they play or say that they're back
   wins: Int = 0,
   earlier: Tally = Tally {},  // of their rounds before the latest, which keeps its own records
 }
 
 pub type Room {
   name: Name,
-  members: List<Member> = [],  // in the order of their seats, with newcomers last
+  members: List<Member> = [],  // the line for the first wipe, with newcomers last
   latest: Round? = none,       // It stays after it's over, until the next is dealt.
   rounds_dealt: Int = 0,
   turn_time: Duration,
@@ -95,7 +96,16 @@ pub fn Room.join(edit self, id: ClientId, name: Name, now: MonotonicTime) -> Lis
   claim (fails :name_taken) == (old @members).any(member => member.name == name)
 
   // A newcomer has no seat, even if they take the name of a player who left.
-  spec newcomer = Member { id, name, skill: none, seat: none, wins: 0, earlier: Tally {} }
+  spec newcomer = Member {
+    id,
+    name,
+    skill: none,
+    seat: none,
+    is_away: false,
+    wins: 0,
+    earlier: Tally {},
+  }
+
   claim if succeeds and old @members.size < 6 {
     @members == old @members + [newcomer] and identical(@latest, old @latest)
   }
@@ -132,7 +142,7 @@ pub fn Room.join(edit self, id: ClientId, name: Name, now: MonotonicTime) -> Lis
 
 fn Room.welcome(self, name: Name) -> Text {
   hint = if @members.size == 1 { "For a rival, type bot easy or bot sharp.\n" } else { "" }
-  @roll_call(greeting: "Welcome, {name}. ") + hint + @look(none)
+  @roll_call(greeting: "Welcome, {name}. ") + hint + @look(none, is_away: false)
 }
 
 pub fn Room.leave(edit self, id: ClientId, now: MonotonicTime) -> List<Message> {
@@ -222,15 +232,25 @@ pub fn Room.act(
   match action {
     :who => tell(id, @roll_call())
     :score => tell(id, score.text(@score_rows(member.seat)))
-    :look => tell(id, @look(member.seat))
+    :look => tell(id, @look(member.seat, member.is_away))
     :review => @review(id, none)
     :review_player(name) => @review(id, name)
     :start if @is_in_round() => refuse(id, "A round is already under way.")
-    :start => @deal(now, seed)
+    :start => {
+      @note_present(id)
+      @deal(now, seed)
+    }
+    :back if not member.is_away => refuse(id, "You aren't away.")
+    :back => {
+      @note_present(id)
+      @tell_all("{member.name} is back.\n")
+    }
     :wipe(path) => @wipe(member, path, now) catch e { refuse(id, screen.explain(e)) }
     :name_face(name) => @name_face(member, name, now) catch e { refuse(id, screen.explain(e)) }
   }
 }
+
+fn Room.note_present(edit self, id: ClientId) { @members[@position(id)].is_away = false }
 
 // Everyone's score, as far as someone in the seat `viewer`, or a watcher, may know it.
 fn Room.score_rows(self, viewer: Seat?) -> List<score.Row> {
@@ -273,6 +293,7 @@ fn Room.wipe(edit self, member: Member, path: Path, now: MonotonicTime) -> List<
   game.wipe(seat, path)
   note_who_is_sure(edit @sure_since, game, now)
   @turn_began = now
+  @note_present(member.id)
   @show_boards(news)
 }
 
@@ -293,6 +314,7 @@ fn Room.name_face(edit self, member: Member, name: Str, now: MonotonicTime) -> L
   had_turn = @game().phase == :turn(seat)
   @game().name_face(seat, name)
   if had_turn { @turn_began = now }
+  @note_present(member.id)
   if @game().phase != :won(seat) {
     return @report("{member.name} named the wrong face, and is out.\n")
   }
@@ -319,6 +341,9 @@ pub fn Room.end_overdue_turn(edit self, now: MonotonicTime) -> List<Message> {
   :turn(seat) = @game().phase else panic("a round is under way")
   @game().miss_turn(seat)
   @turn_began = now
+  for edit member in @members {
+    if member.seat == seat { member.is_away = true }
+  }
 
   penalty = if @game().is_playing(seat) { "" } else { " again, and is out" }
   @report("{@game().player_name(seat)} ran out of time{penalty}.\n")
@@ -365,16 +390,22 @@ fn carry_forward(edit members: List<Member>, latest: Round?) {
 }
 
 // Returns the names in the order of their seats. The first wipe is an advantage, so whoever had it
-// goes to the back of the line.
+// goes to the back of the line. Whoever is away keeps their place in it, but gets no seat.
 fn assign_seats(edit members: List<Member>) -> List<Text> {
-  if members[0].seat == 0 { members.push(members.remove(0)) }
-  for seat in 0..members.size { members[seat].seat = seat }
-  members.map(member => member.name)
+  if members.find_where(member => member.seat == 0) is some(at) { members.push(members.remove(at)) }
+
+  var names = List<Text>()
+  for edit member in members {
+    member.seat = if member.is_away { none } else { names.size }
+    if not member.is_away { names.push(member.name) }
+  }
+
+  names
 }
 
-fn Room.look(self, seat: Seat?) -> Text {
+fn Room.look(self, seat: Seat?, is_away: Bool) -> Text {
   game = @latest else return "Type start when everyone is here.\n"
-  screen.board(game, seat) + screen.prompt(game, seat)
+  screen.board(game, seat) + screen.prompt(game, seat, is_away)
 }
 
 // Tells everyone news that may have ended the round.
@@ -385,8 +416,10 @@ fn Room.report(self, news: Str) -> List<Message> {
 
 // Tells everyone the news, and what happens next.
 fn Room.announce(self, news: Str) -> List<Message> {
-  @people()
-    .map(member => Message { to: member.id, text: news + screen.prompt(@game(), member.seat) })
+  @people().map(member => Message {
+    to: member.id,
+    text: news + screen.prompt(@game(), member.seat, member.is_away),
+  })
 }
 
 // The same, below each member's own board.
@@ -402,6 +435,7 @@ fn Room.roll_call(self, greeting: Str = "") -> Text {
 fn Member.label(self) -> Text {
   var details = List<Text>()
   if @skill is some(skill) { details.push(skill.name) }
+  if @is_away { details.push("away") }
   if @wins > 0 { details.push(@wins.with_noun("win", "wins")) }
   if details.is_empty() { @name } else { "{@name} ({details.join(", ")})" }
 }

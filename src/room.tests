@@ -603,7 +603,7 @@ fn Room.hear(edit self, edit register: Register, id: ClientId, line: Str) -> Lis
 
 // A bot moves, or else a person's turn runs out.
 fn Room.let_time_pass(edit self, edit register: Register) -> List<Message> {
-  later = Clock.monotonic() + 1h
+  later = @turn_began + 1h
   if @due_move(later) is some(move) { return @act(move.bot, move.action, Clock.monotonic(), 0) }
   if @game().phase is :turn(seat) { register.away.add(@game().player_name(seat)) }
   @end_overdue_turn(later)

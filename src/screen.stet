@@ -55,11 +55,17 @@ pub fn list_players(lead: Str, players: [Text], tail: Str) -> Text {
   "{text}{line}\n"
 }
 
-// One line on what happens next.
-pub fn prompt(game: Round, seat: Seat?) -> Text {
+// One line on what happens next, and another for someone who is away.
+pub fn prompt(game: Round, seat: Seat?, is_away: Bool) -> Text {
+  reminder = if is_away { "You're away. Type back to be dealt in.\n" } else { "" }
+  next_step(game, seat, is_away) + reminder
+}
+
+fn next_step(game: Round, seat: Seat?, is_away: Bool) -> Text {
   :turn(wiper) = game.phase else return "Type start for another round.\n"
   waiting = "Waiting for {game.player_name(wiper)} to wipe."
-  own = seat else return "{waiting} You'll be dealt into the next round.\n"
+  promise = if is_away { "" } else { " You'll be dealt into the next round." }
+  own = seat else return "{waiting}{promise}\n"
   if not game.is_playing(own) { return "{waiting} You're out of this round.\n" }
 
   "{if own == wiper { "Your turn." } else { waiting[..] }} {faces_left(game.view(own).remaining)}\n"
