@@ -341,7 +341,7 @@ test "during a round, no connection is sent a hidden tile or a face that isn't o
       if move is :wipe(spot) and not reply.starts_with("!") { wiped.push(spot) }
 
       for at, person in Person.all {
-        screen = send(person.name, "who\nscore\nlook\nreview\nreview ann\nstart\nhelp\n")
+        screen = send(person.name, "who\nback\nscore\nlook\nreview\nreview ann\nstart\nhelp\n")
         expect faces(screen).is_empty() == (person == :watcher)
         expect_nothing_private(screen, lists[at], everyones, wiped)
       }
@@ -925,5 +925,78 @@ test "someone who has walked away sits out the next round" with scenarios {
 
     _ = receive("bob")
     expect send("bob", "start\n").contains("Round 3. The order is bob, ann.")
+  })
+}
+
+// Sends a line, and returns the reply without waiting long enough for a turn to run out.
+fn ask(connection: Str, line: Str) -> Text { await(connection, "{line}\n", "\n").text }
+
+// Throws away what has arrived, as quickly.
+fn catch_up(players: [Str]) {
+  for player in players { _ = await(player, "who\n", "In room") }
+}
+
+test "someone who is away keeps their place in line, and comes back by saying so" with scenarios {
+  with_turn_time(2s, () => {
+    players: List<Str> = ["ann", "bob", "cy"]
+    seat(players)
+    truth = true_face(start(players))
+    _ = await("ann", "wipe a1\n", "bob ran out of time.")
+    _ = await("cy", "wipe b1\n", "cy uncovered B1.")
+    _ = await("ann", "name {truth.title}\n", "and wins!")
+    expect await("bob", "", "and wins!").text.ends_with("for another round.\n{away_line}")
+    catch_up(players)
+
+    dealt = [ask("ann", "start"), await("cy", "", "Your turn.").text]
+    expect dealt[0].contains("Round 2. The order is cy, ann. ")
+    expect ask("ann", "who") == "In room main: bob (away), cy, ann (1 win).\n"
+    _ = await("bob", "", away_line)
+    expect ask("bob", "look").ends_with("Waiting for cy to wipe.\n{away_line}")
+    expect ask("bob", "score\n").starts_with("Player")
+    for line in ["wipe a1", "name ada", "start"] { expect ask("bob", line).starts_with("! ") }
+    expect ask("bob", "who") == "In room main: bob (away), cy, ann (1 win).\n"
+
+    expect ask("bob", "back") == "bob is back.\n"
+    expect ask("bob", "back") == "! You aren't away.\n"
+    for player in ["ann", "cy"] {
+      expect ask(player, "who") == "bob is back.\nIn room main: bob, cy, ann (1 win).\n"
+    }
+
+    screen = ask("bob", "look")
+    expect faces(screen) == [] and screen.ends_with("You'll be dealt into the next round.\n")
+    expect ask("cy", "name {true_face(dealt.map(it => faces(it))).title}").contains("and wins!")
+    expect ask("cy", "review bob") == "! Nobody of that name was dealt into the round.\n"
+    expect ask("cy", "start").contains("Round 3. The order is bob, ann, cy. ")
+  })
+}
+
+// bob misses his first turn, and now has his second. Returns the true face.
+fn miss_a_turn() -> Drawing {
+  seat(["ann", "bob"])
+  truth = true_face(start(["ann", "bob"]))
+  _ = await("ann", "wipe a1\n", "bob ran out of time.")
+  _ = ask("ann", "wipe b1")
+  expect ask("ann", "who") == "In room main: ann, bob (away).\n"
+  expect await("bob", "", "uncovered B1.").text.ends_with("You have 8 faces left.\n{away_line}")
+  truth
+}
+
+test "a wipe in time brings a player back" with scenarios {
+  with_turn_time(2s, () => {
+    truth = miss_a_turn()
+    expect not ask("bob", "wipe g10").contains("away")
+    expect ask("bob", "who") == "In room main: ann, bob.\n"
+    expect ask("ann", "name {truth.title}\nstart").contains("Round 2. The order is bob, ann. ")
+  })
+}
+
+test "coming back doesn't make up for a missed turn" with scenarios {
+  with_turn_time(2s, () => {
+    _ = miss_a_turn()
+    expect ask("bob", "back") == "bob is back.\n"
+    expect await("bob", "", "\n").text
+      == "bob ran out of time again, and is out.\n"
+        + "Waiting for ann to wipe. You're out of this round.\n{away_line}"
+    expect ask("bob", "who") == "In room main: ann, bob (away).\n"
   })
 }

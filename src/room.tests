@@ -3,7 +3,7 @@ import ./grid { Spot }
 
 type Visitor = Int where 0 <= it < 8
 type Pick = Int where 0 <= it < 8
-type Step = who | score | leave | start | look | review | wipe(Spot) | name(Pick) | wait
+type Step = who | score | leave | start | back | look | review | wipe(Spot) | name(Pick) | wait
 
 fn Room.shortlist_names(self, id: ClientId) -> List<Text> {
   seat = @members[@position(id)].seat else return []
@@ -23,6 +23,7 @@ fn Room.take_step(edit self, id: ClientId, step: Step, now: MonotonicTime) -> Li
     :who => :who
     :score => :score
     :start => :start
+    :back => :back
     :look => :look
     :review => :review
     :wipe(spot) => :wipe(Path([spot]))
@@ -85,12 +86,14 @@ test "a bot's wipe falls due three seconds after its turn begins, however that h
   expect not room.is_overdue(passed + 1h)
 }
 
+fn Room.member_in(self, seat: Seat) -> Member { @members.filter(member => member.seat == seat)[0] }
+
 // Wipes one tile after another at time `now`, for whoever has the turn, until `is_done`.
 fn Room.wipe_until(edit self, now: MonotonicTime, is_done: fn(Round) -> Bool) {
   while not is_done(@game()) {
     :turn(seat) = @game().phase else panic("the round is over")
     spot = @game().wall.shown.find_where(tile => tile is none) else panic("the wall is bare")
-    _ = @act(@members[seat].id, :wipe(Path([Spot(spot)])), now, 0)
+    _ = @act(@member_in(seat).id, :wipe(Path([Spot(spot)])), now, 0)
   }
 }
 
@@ -469,7 +472,8 @@ fn Room.faces_of(self, id: ClientId) -> Int {
 fn Scorekeeper.observe(edit self, before: Room, after: Room, mover: ClientId) {
   @lines.retain((id, _) => after.members.any(member => member.id == id))
   for member in after.members {
-    @lines.get_or_insert(member.id, Line {}).rounds += after.rounds_dealt - before.rounds_dealt
+    is_dealt_in = after.rounds_dealt > before.rounds_dealt and after.is_playing(member.id)
+    @lines.get_or_insert(member.id, Line {}).rounds += Int(is_dealt_in)
   }
 
   if not before.is_in_round() { return }
@@ -518,7 +522,7 @@ test "whoever comes and goes, the score agrees with one that's kept move by move
   for at, play in [Play.start] + evening {
     var mover = ann
     if play is :wipe(_) | :guess(_) and room.game().phase is :turn(seat) {
-      mover = room.members.filter(member => member.seat == seat)[0].id
+      mover = room.member_in(seat).id
     }
 
     before = copy room
@@ -668,5 +672,21 @@ test "whatever people do, just those who aren't away are dealt in, in the order 
     }
 
     register.expect_shown(room, sent)
+  }
+}
+
+test "sitting a round out takes nothing off the score, and adds nothing" {
+  var room = after_a_wipe_each()
+  room.guess(bob, is_right: true)
+  _ = room.ann_does(:start)
+  _ = room.end_overdue_turn(Clock.monotonic() + 2m)
+  room.guess(ann, is_right: false)
+  _ = room.end_overdue_turn(Clock.monotonic() + 4m)
+  expect room.ann_does(:who) == "In room main: bob (away, 1 win), ann.\n"
+
+  for rounds in 3..6 {
+    _ = room.ann_does(:start)
+    room.guess(ann, is_right: false)
+    expect room.score_seen_by(bob) == ["bob 2 1 1 3 0", "ann {rounds} 0 1 4 2"]
   }
 }
