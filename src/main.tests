@@ -1000,3 +1000,33 @@ test "coming back doesn't make up for a missed turn" with scenarios {
     expect ask("bob", "who") == "In room main: ann, bob (away).\n"
   })
 }
+
+const silence_notice = "You've been silent for too long. Bye.\n"
+
+test "those who wait out a long round keep their seats, and then have 30 minutes" with scenarios {
+  with_server(() => {
+    seat(["ann", "bob"])
+    truth = true_face(start(["ann", "bob"]))
+    _ = send("bob", "name {truth.title}\n")
+    _ = receive("ann")
+    lists = start(["ann", "bob"])
+    _ = send("bob", "name {wrong_face(lists, 1).title}\n")
+    seat(["cy"])
+    for spot in 0..17 {
+      wait(110s)
+      _ = send("ann", "wipe {spot_name(spot)}\n")
+      for player in ["bob", "cy"] { expect not receive(player).contains(silence_notice) }
+    }
+
+    _ = send("ann", "name {true_face(lists).title}\n")
+    for player in ["bob", "cy"] {
+      screen = receive(player)
+      expect screen.contains("REVIEW") and screen.contains("bob (1 win)")
+    }
+
+    wait(30m - 10s)
+    for player in ["ann", "bob", "cy"] { expect receive(player) == "" }
+    wait(10s)
+    for player in ["ann", "bob", "cy"] { expect receive(player).ends_with(silence_notice) }
+  })
+}
