@@ -1030,3 +1030,93 @@ test "those who wait out a long round keep their seats, and then have 30 minutes
     for player in ["ann", "bob", "cy"] { expect receive(player).ends_with(silence_notice) }
   })
 }
+
+// What someone knows from their own screen and watch. Times are in milliseconds.
+data Sitter {
+  name: Text,
+  typed_at: Int,
+  read_at: Int,
+  round_ended: (Int, Int) = (0, 0),  // at the earliest and at the latest
+  guess: Text = "nobody",
+  is_round_under_way: Bool = false,
+  is_still_in: Bool = false,
+  is_away: Bool = false,
+  is_cut_off: Bool = false,
+}
+
+// When the ticket says that they're cut off, if their room's last round ended at `round_ended`.
+fn Sitter.deadline(self, round_ended: Int) -> Int {
+  if @is_still_in { return Int.max_value() }
+  if @is_away { return @typed_at + 30m.ms() }
+  if @is_round_under_way { Int.max_value() } else { max(@typed_at, round_ended) + 30m.ms() }
+}
+
+// Types `text`, which may be nothing, and reads what has arrived.
+fn Sitter.attend(edit self, text: Str) {
+  if @is_cut_off { return }
+  began = checkpoint().at
+  screen = write_bytes(@name, text, 200ms).bytes().utf8_lossy()
+  now = checkpoint().at
+  @is_cut_off = screen.ends_with(silence_notice)
+  if not text.is_empty() and not @is_cut_off { @typed_at = began }
+  if faces(screen).last() is some(face) { @guess = face.title }
+
+  for line in screen.lines() {
+    is_over = line == "Type start for another round."
+    if is_over or line.starts_with("Your turn.") or line.starts_with("Waiting for") {
+      (@is_round_under_way, @is_still_in, @is_away) = (not is_over, line.contains(" left"), false)
+    }
+
+    if is_over { @round_ended = (@read_at, now) }
+    if line == away_line.trim() { @is_away = true }
+    if line == "{@name} is back." { @is_away = false }
+  }
+
+  @read_at = began
+  if @is_cut_off {
+    expect now >= @deadline(@round_ended.0)
+  } else {
+    expect began - 1000 <= @deadline(@round_ended.1)
+  }
+}
+
+fn let_minutes_pass(edit sitters: List<Sitter>, minutes: Int) {
+  for _ in 0..minutes {
+    wait(1m)
+    for edit sitter in sitters { sitter.attend("") }
+  }
+}
+
+type Minutes = Int where 0 <= it <= 35
+type Keystrokes = start | wipe(Spot) | guess | back | blank_line | half_a_line
+type Sitting = List<(Player, Keystrokes, Minutes)> where it.size <= 6
+
+test "whatever people type, each is cut off for silence just when their own limit is up" (
+  sitting: Sitting,
+) with scenarios {
+  with_turn_time(20m, () => {
+    var sitters = List<Sitter>()
+    for name in ["ann", "bob", "cy"] {
+      sitters.push(Sitter { name, typed_at: 0, read_at: 0 })
+      sitters[sitters.size - 1].attend("join {name}\n")
+      if name == "bob" { sitters[0].attend("start\n") }
+    }
+
+    for (typist, keystrokes, minutes) in sitting {
+      sitters[typist].attend(match keystrokes {
+        :wipe(spot) => "wipe {spot_name(spot)}\n"
+        :guess => "name {sitters[typist].guess}\n"
+        :blank_line => "\n"
+        :half_a_line => " "
+        :start | :back => "{keystrokes}\n"
+      })
+
+      for edit sitter in sitters { sitter.attend("") }
+      let_minutes_pass(edit sitters, minutes)
+    }
+
+    // That's time for everyone to miss two turns, and then for a watcher's 30 minutes.
+    let_minutes_pass(edit sitters, 3 * 2 * 20 + 31)
+    expect sitters.all(sitter => sitter.is_cut_off)
+  })
+}
