@@ -3,6 +3,7 @@
 ## Open questions about the spec
 
 1. Should `score` count the faces of a round that's still under way? The ticket lets it be typed at any time, but those counts tell how many faces a rival or a bot has left, which rules 4 and 9 forbid. So the rules win, and a wipe's faces are held back until its round is over (see The score). If the round ends because its last player leaves, they appear then, though nothing was counted for the leaving itself.
+2. Should someone who goes away keep the fresh 30 minutes that an earlier round's end gave them? The ticket leaves the limit as it was for anyone who is away, so they don't. A player who silently waits out a long round, and then misses a turn in the next, is cut off as soon as that one ends.
 
 ## What must always hold
 
@@ -20,6 +21,7 @@
 12. Asking for the score changes nothing, and nobody else hears of it.
 13. A name from my room's previous round never puts me out of this one, or wins it.
 14. I'm dealt into a round exactly if I'm in the room and not away. Being away takes nothing off my score.
+15. Unless I'm away, waiting for a round to end never gets me cut off for silence.
 
 ## Other rules that a player would notice
 
@@ -45,7 +47,8 @@
 - Wins, including those in practice, are counted for as long as the player stays in the room.
 - The roll call and a round's opening line wrap between players, to fit 80 columns.
 - A refusal begins with `!`, and leaves the connection open. A line of over 256 bytes closes it, and so does falling 128 KB behind in reading.
-- A connection that has sent nothing for 30 minutes is closed, but not while its player is still in a round. Waiting counts as silence, so a watcher or a player who is out can be disconnected during a long round, and a long-silent player as it ends.
+- A connection that has sent nothing for 30 minutes is closed, but not while its room has a round under way, and the 30 minutes start afresh when that ends.
+- Someone who is away is only spared while they're still in a round, and their 30 minutes always run from when they last typed. So they can be disconnected while they watch, or as their round ends.
 
 ### Being away
 

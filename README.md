@@ -34,6 +34,8 @@ Find the tiles where your faces differ, and plan a path through them. A tile suc
 
 If your turn runs out, you're away. You can finish that round, but you only watch the next ones, and keep your score and your place in the line. Type `back`, or wipe, name a face or start a round, and you're dealt in again.
 
+After 30 minutes of silence you're disconnected, and lose your score. Waiting for a round to end doesn't count, and you have the full 30 minutes once it does, unless you're away.
+
 A round uses none of the names from the one before, so a name that arrives just after the next deal is refused. But a name that's two deals late, or a late wipe, counts in the round that it reaches.
 
 A bot sees only what you would in its seat, and wipes 3 seconds into its turn. An easy one wipes the first tile where its faces differ, and a sharp one finds the path that leaves it the fewest on average. Neither guesses. Once it has one face left, a sharp bot names it after 5 seconds and an easy one after 20, so you can still get there first. In a full room, the newest bot gives up its seat to a person.
@@ -119,6 +121,6 @@ The last two columns are faces crossed off. A round's are added when it's over, 
 - That deals don't repeat, that players' lists differ, and that a list doesn't give the true face away by its place or by being the most average.
 - Which wipe a bot chooses. A sharp one's is compared with a search of every legal wipe.
 - That a bot takes the lowest free name, that later bots get higher ids, and that a room closes with its last person.
-- When a turn begins and runs out, and that nobody is disconnected for silence while they're still in a round.
+- When a turn begins and runs out, and when a silent connection is closed.
 - Reading commands, and players who act at once, leave or stop reading.
 - The built server, with 30 full rooms each playing the longest possible round, and its reply times with 30 rooms of five sharp bots (test/load.py).

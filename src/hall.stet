@@ -33,7 +33,7 @@ pub fn new(turn_time: Duration) -> SharedState<Hall> {
   shared_state.new(Hall { turn_time }, Hall.visit_tables)
 }
 
-// Woken whenever something is added to this client's outbox.
+// Woken whenever something is added to this client's outbox, or their silence stops being excused.
 pub fn output_signal(id: ClientId) -> tasks.Notify { output_added.derive(Int(id)) }
 
 // Seats a player, and opens the room if nobody is in it.
@@ -78,8 +78,14 @@ pub fn Hall.act(edit self, edit tx: Tx, id: ClientId, action: Action) {
 
 // Runs in the background until the server stops. A panic in one room leaves the others running.
 pub fn keep_time() {
+  var now = Clock.monotonic()
   while tasks.sleep(tick) is :woke {
-    for name in shared_state.read(Shared, state => state.overdue_rooms(Clock.monotonic())) {
+    last_tick = replace(edit now, Clock.monotonic())
+    for id in shared_state.read(Shared, state => state.out_of_excuses(last_tick, now)) {
+      output_signal(id).wake_all()
+    }
+
+    for name in shared_state.read(Shared, state => state.overdue_rooms(now)) {
       tasks.isolated(() => {
         shared_state.change(Shared, (state, tx) => state.catch_up(edit tx, name))
       }) catch why {
@@ -89,6 +95,12 @@ pub fn keep_time() {
       if not tasks.yield_now() { return }  // People's commands go between the rooms.
     }
   }
+}
+
+// The clients in each room whose allowance after a round ran out between these two times.
+fn Hall.out_of_excuses(self, since: MonotonicTime, now: MonotonicTime) -> List<ClientId> {
+  names = @rooms.keys_where((_, each) => since < each.excused_until() <= now)
+  names.flat_map(name => @rooms.at(name).member_ids())
 }
 
 fn Hall.overdue_rooms(self, now: MonotonicTime) -> List<Name> {
@@ -110,8 +122,8 @@ fn Hall.catch_up(edit self, edit tx: Tx, name: Name) {
 
 fn fresh_seed() -> u64 { Random.bytes(8).load_le64(0) }
 
-pub fn Hall.is_playing(self, id: ClientId) -> Bool {
-  @rooms.at(@clients.at(id).room).is_playing(id)
+pub fn Hall.excuses_silence(self, id: ClientId) -> Bool {
+  @rooms.at(@clients.at(id).room).excuses_silence(id, Clock.monotonic())
 }
 
 pub fn Hall.has_output(self, id: ClientId) -> Bool { not @clients.at(id).outbox.text.is_empty() }

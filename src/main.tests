@@ -520,7 +520,7 @@ test "half a line can wait out a long turn too" with scenarios {
   })
 }
 
-test "being dealt into rounds doesn't keep a silent player's seat for them" with scenarios {
+test "a silent player's 30 minutes start afresh when a round ends" with scenarios {
   with_server(() => {
     seat(["ann", "bob", "cy"])
     wait(29m)
@@ -528,7 +528,11 @@ test "being dealt into rounds doesn't keep a silent player's seat for them" with
     truth = true_face(start(["ann", "bob"]))
     wait(100s)
     expect receive("bob") == ""
-    expect send("ann", "name {truth.title}\n").ends_with("cy left.\n")
+    _ = send("ann", "name {truth.title}\n")
+    wait(30m - 5s)
+    expect send("ann", "who\n") == "In room main: ann (1 win), bob, cy.\n"
+    wait(5s)
+    expect receive("ann").lines().sorted() == ["bob left.", "cy left."]
     expect receive("cy").ends_with("You've been silent for too long. Bye.\n")
   })
 }
@@ -1028,6 +1032,26 @@ test "those who wait out a long round keep their seats, and then have 30 minutes
     for player in ["ann", "bob", "cy"] { expect receive(player) == "" }
     wait(10s)
     for player in ["ann", "bob", "cy"] { expect receive(player).ends_with(silence_notice) }
+  })
+}
+
+test "someone who is away is cut off 30 minutes after they last typed, even during a round"
+    with scenarios {
+  with_server(() => {
+    seat(["ann"])
+    joined = checkpoint().at
+    seat(["bob"])
+    truth = true_face(start(["ann", "bob"]))
+    _ = await("ann", "wipe a1\n", "bob ran out of time.", timeout: 3m)
+    expect send("ann", "name {truth.title}\nstart\n").contains("The order is ann. ")
+    for spot in 0..15 {
+      wait(108s)
+      _ = send("ann", "wipe {spot_name(spot)}\n")
+    }
+
+    cut_off = await("bob", "", silence_notice)
+    expect 0 <= cut_off.at - joined - 30m.ms() <= 1000
+    expect send("ann", "start\n") == "bob left.\n! A round is already under way.\n"
   })
 }
 

@@ -13,6 +13,8 @@ import ./screen
 import ./strategy { Skill }
 import ./wall { Path }
 
+pub const max_silence = 30m
+
 // Stands for one connection or one bot. Each is higher than the last, so it's never used again, as
 // a name may be.
 pub type ClientId = distinct Int
@@ -38,6 +40,7 @@ pub type Room {
   rounds_dealt: Int = 0,
   turn_time: Duration,
   turn_began: MonotonicTime = MonotonicTime.distant_past(),
+  round_ended: MonotonicTime = MonotonicTime.distant_past(),
 
   // For each seat, when it came down to one face. That's as secret as the seat's shortlist.
   sure_since: List<MonotonicTime?> = [],
@@ -73,6 +76,8 @@ pub fn Room.new(name: Name, turn_time: Duration) -> Room { Room { name, turn_tim
 
 pub fn Room.has_people(self) -> Bool { not @people().is_empty() }
 
+pub fn Room.member_ids(self) -> List<ClientId> { @members.map(member => member.id) }
+
 fn Room.people(self) -> List<Member> {
   claim result == @members.filter(member => member.skill is none)
   claim every person in result { @members.has(person) }
@@ -81,9 +86,19 @@ fn Room.people(self) -> List<Member> {
 }
 
 // Whether this member is still in a round that's under way.
-pub fn Room.is_playing(self, id: ClientId) -> Bool {
+fn Room.is_playing(self, id: ClientId) -> Bool {
   @members[@position(id)].seat is some(seat) and @is_in_round() and @game().is_playing(seat)
 }
+
+// Whether this member keeps their seat, however long ago they last typed. Someone who is waiting
+// for a round to end has nothing to type, so their silence only counts from when it does.
+pub fn Room.excuses_silence(self, id: ClientId, now: MonotonicTime) -> Bool {
+  if @members[@position(id)].is_away { return @is_playing(id) }
+  @is_in_round() or now < @excused_until()
+}
+
+// Nobody is told when that time comes, so the hall has to watch for it.
+pub fn Room.excused_until(self) -> MonotonicTime { @round_ended + max_silence }
 
 // Seats a person. If the room is full, its newest bot leaves first.
 pub fn Room.join(edit self, id: ClientId, name: Name, now: MonotonicTime) -> List<Message>
@@ -154,7 +169,7 @@ pub fn Room.leave(edit self, id: ClientId, now: MonotonicTime) -> List<Message> 
   if member.seat is some(seat) and @is_in_round() {
     if @game().phase == :turn(seat) { @turn_began = now }
     @game().withdraw(seat)
-    return @report(news)
+    return @report(news, now)
   }
 
   @tell_all(news)
@@ -316,11 +331,11 @@ fn Room.name_face(edit self, member: Member, name: Str, now: MonotonicTime) -> L
   if had_turn { @turn_began = now }
   @note_present(member.id)
   if @game().phase != :won(seat) {
-    return @report("{member.name} named the wrong face, and is out.\n")
+    return @report("{member.name} named the wrong face, and is out.\n", now)
   }
 
   @members[@position(member.id)].wins += 1
-  @report("")
+  @report("", now)
 }
 
 // The clock never runs out on a bot.
@@ -346,7 +361,7 @@ pub fn Room.end_overdue_turn(edit self, now: MonotonicTime) -> List<Message> {
   }
 
   penalty = if @game().is_playing(seat) { "" } else { " again, and is out" }
-  @report("{@game().player_name(seat)} ran out of time{penalty}.\n")
+  @report("{@game().player_name(seat)} ran out of time{penalty}.\n", now)
 }
 
 fn Room.seat_of(self, member: Member) -> Seat fails Refusal {
@@ -409,8 +424,9 @@ fn Room.look(self, seat: Seat?, is_away: Bool) -> Text {
 }
 
 // Tells everyone news that may have ended the round.
-fn Room.report(self, news: Str) -> List<Message> {
+fn Room.report(edit self, news: Str, now: MonotonicTime) -> List<Message> {
   ending = @game().ending() else return @announce(news)
+  @round_ended = now
   @tell_all(review.text(ending)) + @show_boards("{news}{screen.outcome(@game())}{@roll_call()}")
 }
 

@@ -5,12 +5,12 @@ import tasks
 import server/listener
 import ./command { Command, Name }
 import ./hall { Shared }
-import ./room { ClientId }
+import ./room { ClientId, max_silence }
 
 const max_line_size = 256
 
 pub const options: listener.Options = listener.Options {
-  idle_timeout: 30m,
+  idle_timeout: max_silence,
   shutdown_timeout: 4s,
   memory_per_connection: 256 << 10,  // a full outbox, and a share of a room
   limits: tasks.Limits { cpu: :per_slice(10s), memory: 8 << 20 },
@@ -73,16 +73,19 @@ fn serve_guest(edit connection: listener.Connection, guest: Guest) {
     connection.send(outbox.text)
     if outbox.is_last { return }
 
-    // A player may have to wait long for a turn. The room's clock puts out one who has gone away,
-    // and the news of that brings this loop around again.
-    is_playing = shared_state.read(Shared, state => state.is_playing(id))
-    connection.idle_timeout = if is_playing { forever } else { options.idle_timeout }
+    // The listener counts silence from the last input. Once there's no excuse for it, this loop
+    // comes around again, and someone who has been silent for too long is cut off at once.
+    is_excused = shared_state.read(Shared, state => state.excuses_silence(id))
+    connection.idle_timeout = if is_excused { forever } else { max_silence }
 
     connection.mark_idle()
     line = connection.read_line_or(
       max_line_size,
       hall.output_signal(id),
-      () => shared_state.read(Shared, state => state.has_output(id)),
+      () => shared_state.read(
+        Shared,
+        state => state.has_output(id) or state.excuses_silence(id) != is_excused,
+      ),
     ) else continue
 
     match understand(edit connection, line) else continue {
