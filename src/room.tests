@@ -690,3 +690,26 @@ test "sitting a round out takes nothing off the score, and adds nothing" {
     expect room.score_seen_by(bob) == ["bob 2 1 1 3 0", "ann {rounds} 0 1 4 2"]
   }
 }
+
+const caveat = "This round's faces may not be counted until it's over.\n"
+
+test "during a round, the score says why a wipe's faces are missing" {
+  var room = room_of(["ann", "bob"]), practice = room_of(["ann"])
+  room.deal_and_wipe([(ann, [5, 3])])
+  _ = room.join(ClientId(2), "cy", Clock.monotonic())
+  for asker in [ann, bob, ClientId(2)] {
+    expect room.act(asker, :score, Clock.monotonic(), 0)[0].text == """
+      Player  rounds  wins  wipes  for themselves  for rivals
+      ann          1     0      1               0           0
+      bob          1     0      0               0           0
+      cy           0     0      0               0           0
+      {caveat}
+      """
+  }
+
+  _ = practice.ann_does(:start)
+  expect practice.ann_does(:score).ends_with(caveat)
+  room.guess(ann, is_right: true)
+  expect room.score_seen_by(ann) == ["ann 1 1 1 3 5", "bob 1 0 0 0 0", "cy 0 0 0 0 0"]
+  expect not room.ann_does(:score).contains(caveat)
+}
