@@ -347,13 +347,15 @@ test "every tile that a board ever gives is the one that the review gives" (
 }
 
 const bob = ClientId(1)
+const caveat = "This round's faces may not be counted until it's over.\n"
 
 // The table that `id` is shown. Each row is given as its name and five numbers.
 fn Room.score_seen_by(self, id: ClientId) -> List<Text> {
   var after = copy self
   [reply] = after.act(id, :score, Clock.monotonic(), 0) else panic("one message is sent")
   expect reply.to == id and after == self
-  reply.text.lines()[1..].map(line => line.words().list().join(" "))
+  expect reply.text.ends_with("\n{caveat}") == @is_in_round()
+  reply.text.trim_suffix(caveat).lines()[1..].map(line => line.words().list().join(" "))
 }
 
 fn Room.faces_left(self, seat: Seat) -> List<gallery.Face> { @game().view(seat).remaining }
@@ -690,8 +692,6 @@ test "sitting a round out takes nothing off the score, and adds nothing" {
     expect room.score_seen_by(bob) == ["bob 2 1 1 3 0", "ann {rounds} 0 1 4 2"]
   }
 }
-
-const caveat = "This round's faces may not be counted until it's over.\n"
 
 test "during a round, the score says why a wipe's faces are missing" {
   var room = room_of(["ann", "bob"]), practice = room_of(["ann"])
