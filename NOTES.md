@@ -2,8 +2,7 @@
 
 ## Open questions about the spec
 
-1. Should `score` count the faces of a round that's still under way? The ticket lets it be typed at any time, but those counts tell how many faces a rival or a bot has left, which rules 4 and 9 forbid. So the rules win, and a wipe's faces are held back until its round is over (see The score). If the round ends because its last player leaves, they appear then, though nothing was counted for the leaving itself.
-2. Should someone who goes away keep the fresh 30 minutes that an earlier round's end gave them? The ticket leaves the limit as it was for anyone who is away, so they don't. A player who silently waits out a long round, and then misses a turn in the next, is cut off as soon as that one ends.
+1. Should someone who goes away keep the fresh 30 minutes that an earlier round's end gave them? The ticket leaves the limit as it was for anyone who is away, so they don't. A player who silently waits out a long round, and then misses a turn in the next, is cut off as soon as that one ends.
 
 ## What must always hold
 
@@ -61,7 +60,8 @@
 
 - `score` can be typed whenever `who` can, and takes no other words. It shows a table within 80 columns, with a row for each person or bot now in the room.
 - A row has the rounds that its player has been dealt into, their wins, their accepted wipes, and the faces that those crossed off for themselves and for rivals, as the review counts them. Practice counts, and so does a round that nobody wins.
-- A round is counted as it's dealt, and a wipe as it's made. The wipe's faces are added when the round is over. Only a player who wiped with no rival still in, as in practice, sees them at once.
+- A round is counted as it's dealt, and a wipe as it's made. The wipe's faces are added when the round is over. Only a player who wiped with no rival still in, as in practice, sees them at once. If the round ends because its last player leaves, they appear then.
+- While the asker's room has a round under way, even in practice, the table is followed by `This round's faces may not be counted until it's over.`
 - Most wins comes first. A tie goes to the larger `for themselves` minus `for rivals`, as the table shows them, and then by the order of `who`.
 - A row starts at zero when its player joins, even under a leaver's name, and goes when they leave. What others' wipes did for a leaver still counts for those others.
 

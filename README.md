@@ -52,7 +52,7 @@ Every round ends with the review:
     ann          3     2      7              18           4
     bot1         3     1      6              15           9
 
-The last two columns are faces crossed off. A round's are added when it's over, since they'd give away how close a rival is. If you wipe with no rival still in, as in practice, you see yours at once.
+The last two columns are faces crossed off. A round's are added when it's over, since they'd give away how close a rival is, and until then a line below the table says so. If you wipe with no rival still in, as in practice, you see yours at once.
 
 ## What's proved
 

@@ -796,7 +796,9 @@ test "of eight who each join and seat bots at once, six people get a seat" with 
   })
 }
 
-// Each row is given as its name and five numbers.
+const caveat = "This round's faces may not be counted until it's over."
+
+// The lines below the heading. Each row is given as its name and five numbers.
 fn score_of(connection: Str) -> List<Text> {
   _ = receive(connection)
   lines = send(connection, "score\n").lines().map(line => line.words().list().join(" "))
@@ -829,7 +831,7 @@ test "a round counts from its deal, even if nobody wins it, but not for a watche
     expect send("ann", "start\n").contains("Round 2.")
     seat(["cy"])
     for asker in ["ann", "bob", "cy"] {
-      expect score_of(asker) == ["bob 2 0 0 0 0", "ann 2 0 0 0 0", "cy 0 0 0 0 0"]
+      expect score_of(asker) == ["bob 2 0 0 0 0", "ann 2 0 0 0 0", "cy 0 0 0 0 0", caveat]
     }
   })
 }
@@ -874,7 +876,7 @@ test "of players who wipe a tile and ask for the score at once, just one is coun
     lines = "score\nwipe d5\nscore\nwipe d5\n"
     screens = simulate(only: [], () => tasks.map(players, player => send(player, lines)))
     expect screens.map(screen => screen.count("for rivals")) == [2, 2, 2]
-    expect score_of("cy") == ["ann 1 0 1 0 0", "bob 1 0 0 0 0", "cy 1 0 0 0 0"]
+    expect score_of("cy") == ["ann 1 0 1 0 0", "bob 1 0 0 0 0", "cy 1 0 0 0 0", caveat]
   })
 }
 

@@ -246,7 +246,7 @@ pub fn Room.act(
   member = @members[@position(id)]
   match action {
     :who => tell(id, @roll_call())
-    :score => tell(id, score.text(@score_rows(member.seat)))
+    :score => tell(id, score.text(@score_rows(member.seat)) + @score_caveat())
     :look => tell(id, @look(member.seat, member.is_away))
     :review => @review(id, none)
     :review_player(name) => @review(id, name)
@@ -276,6 +276,10 @@ fn Room.score_rows(self, viewer: Seat?) -> List<score.Row> {
     wins: member.wins,
     tally: member.tally(@latest, viewer),
   })
+}
+
+fn Room.score_caveat(self) -> Str {
+  if @is_in_round() { "This round's faces may not be counted until it's over.\n" } else { "" }
 }
 
 fn Member.tally(self, latest: Round?, viewer: Seat?) -> Tally {

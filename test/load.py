@@ -49,10 +49,12 @@ def drawings(lines):
     }
 
 
-def read_score(player):
+def read_score(player, is_in_round=False):
     """Maps each name to its five numbers."""
     player.send("score\nwho")
     heading, *rows, _ = player.read_through("In room")
+    if is_in_round:
+        assert rows.pop() == "This round's faces may not be counted until it's over."
     assert heading.startswith("Player") and all(len(row) == len(heading) <= 80 for row in rows)
     return {row.split()[0]: [int(word) for word in row.split()[1:]] for row in rows}
 
@@ -79,7 +81,8 @@ def play_longest_round(players):
         assert drawings(screen) == {name: wall, "THE WALL": wall}
 
     wipes = [len(range(seat, 70, SEATS)) for seat in range(SEATS)]
-    assert list(read_score(players[0]).values()) == [[1, 0, count, 0, 0] for count in wipes]
+    score = read_score(players[0], is_in_round=True)
+    assert list(score.values()) == [[1, 0, count, 0, 0] for count in wipes]
 
     players[-1].send(f"name {name}")
     for player in players:
