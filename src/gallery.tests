@@ -44,3 +44,16 @@ test "a shortlist doesn't give the true face away by its place, or as the most o
 
   for hits in by_place + [most_average, least_average] { expect 70 <= hits <= 130 }
 }
+
+// Full galleries leave the fewest names to choose from. Each should be true 50 times in 4,800, give
+// or take 7.
+test "no name is likelier than another to be the true face's" {
+  var rng = random.new(1), previous = List<Face>(), times_true = Map<Text, Int>()
+  for _ in 0..4800 {
+    gallery = Gallery.invent(edit rng, max_players, previous)
+    previous = gallery.shortlists.flat_map(shortlist => shortlist)
+    times_true.increment(gallery.truth.name)
+  }
+
+  for name in names { expect 25 <= (times_true.get(name) else 0) <= 75 }
+}
