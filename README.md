@@ -68,18 +68,20 @@ The last two columns are faces crossed off. A round's are added when it's over, 
 - Each wipe is recorded: who made it, which tiles it uncovered and smeared, and how many faces each player who was still in had before and after it. A record never changes, and a finished round hands over its own true face, players and records for the review.
 - The tile that's given for a crossed-off face, as in `Opal by D9`, comes from the first wipe that contradicted the face. If several of that wipe's tiles did, it's the first in reading order. Later wipes don't change it, so the board and `review NAME` get the same tile.
 
-**The room** (src/room.stet and src/hall.stet)
+**The room** (src/room.stet, src/line.stet and src/hall.stet)
 
 - Anyone gets in whose name is free, if the room has fewer than six people. If it's full, just the newest bot leaves, as any leaver does. A newcomer has no seat in the current round, even under a leaver's name.
 - A member wipes, names and leaves only for the seat that was dealt to their name. Their wins go up by one exactly when they're first to name the true face.
 - A refused move changes nothing, not even the clock, and the room tells only the sender. Only `start` deals a round, and never over one that's under way.
 - No face has a name that was on any list in the room's previous round, so such a name is refused.
-- At each deal, whoever had the first turn in the last round goes last. That round's other players move nearer the front, whoever has joined or left.
+- At each deal, whoever had the first turn in the last round goes to the back of the line, and everyone else keeps their order. Exactly those who aren't away are dealt in, in the order of the line.
+- A person becomes away exactly when their turn runs out, and stays so until their `back`, wipe, name or `start` is accepted. `back` is refused exactly if they aren't away. Being away costs no wins.
+- A member's silence is excused exactly if they're still in a round, or if they aren't away and a round is under way or ended less than 30 minutes ago. That their connection is kept or closed to match is only tested.
 - Each message is queued, in order, for the player it's addressed to and for nobody else. A queue only overflows, which cuts its player off, if it would hold over 128 KB.
 
 **The score** (src/counting.stet and src/score.stet)
 
-- Everyone starts at zero. A deal counts one round for each member. An accepted wipe counts once, with the faces that it crossed off, for the member who made it. Nothing else counts as a round, a wipe or a face, and someone else's leaving takes none away.
+- Everyone starts at zero. A deal counts one round for each member who isn't away. An accepted wipe counts once, with the faces that it crossed off, for the member who made it. Nothing else counts as a round, a wipe or a face, and neither being away nor someone else's leaving takes any off.
 - There's one row for each member, with their own wins, rounds and wipes. Between rounds it has all their faces too. During a round the faces can lag, so a row may jump when the round ends, even if it ends because someone left.
 - Rows are ranked by wins, then by `for themselves` minus `for rivals`, and otherwise stay in the order of `who`.
 - Asking for the score changes nothing, and only the asker is answered.
@@ -114,11 +116,11 @@ The last two columns are faces crossed off. A round's are added when it's over, 
 
 ## What's only tested
 
-- That the screens, the news and the review draw those facts correctly, and that the review's totals add up.
-- That the score's table draws its rows correctly, and what its last two columns show during a round, beyond keeping secrets. It's compared with a score that's kept move by move.
+- That the screens, the news and the review draw those facts correctly, including who is away, and that the review's totals add up.
+- That the score's table draws its rows correctly, when the line below it appears, and what its last two columns show during a round, beyond keeping secrets. It's compared with a score that's kept move by move.
 - That each connection speaks for its own member and is written its own messages, so that no rival's face or hidden tile reaches it.
-- That a room passes a wrong name or a departure on to the round, and that every face's name is 3 or 4 letters and can be typed.
-- That deals don't repeat, that players' lists differ, and that a list doesn't give the true face away by its place or by being the most average.
+- That a room passes a departure on to the round, and that every face's name is 3 or 4 letters and can be typed.
+- That deals don't repeat, that players' lists differ, and that a list doesn't give the true face away by its names, by its place or by being the most average.
 - Which wipe a bot chooses. A sharp one's is compared with a search of every legal wipe.
 - That a bot takes the lowest free name, that later bots get higher ids, and that a room closes with its last person.
 - When a turn begins and runs out, and when a silent connection is closed.

@@ -43,7 +43,7 @@ spec fn Room.is_row_of(self, row: score.Row, member: Member) -> Bool {
     and if not @is_in_round() { is_tally_of(row.tally, totals) }
 }
 
-// A deal adds a round for everyone, and loses and repeats nothing of the last one.
+// A deal adds a round for everyone who isn't away, and loses and repeats nothing of the last one.
 pub fn deals_count_once(
   edit room: Room,
   id: ClientId,
@@ -64,7 +64,7 @@ pub fn deals_count_once(
     member in room.members {
       totals = before.totals(was)
       if member.id == was.id {
-        room.totals(member) == Totals { ..totals, rounds: totals.rounds + 1 }
+        room.totals(member) == Totals { ..totals, rounds: totals.rounds + Int(not member.is_away) }
       }
     },
   )
@@ -83,21 +83,23 @@ pub fn wipes_count_once(
   before = copy room
   _ = room.act(id, :wipe(path), now, seed)
   proof_only(
-    room.members == before.members and every member in room.members {
+    room.members.size == before.members.size and every at in 0..room.members.size {
+      member = room.members[at]
       totals = before.totals(member)
-      if member.id == id and before.may_wipe(member, path) {
-        room.latest?.records().last() is some(wipe)
-          and wipe.path == path
-          and room.totals(member) == Totals {
-            rounds: totals.rounds,
-            wipes: totals.wipes + 1,
-            own_faces: totals.own_faces + wipe.own_faces(),
-            rivals_faces: totals.rivals_faces + wipe.rivals_faces(),
-          }
-      } else {
-        room.totals(member) == totals
-      }
-    }
+      member == Member { ..before.members[at], is_away: member.is_away }
+        and if member.id == id and before.may_wipe(member, path) {
+          room.latest?.records().last() is some(wipe)
+            and wipe.path == path
+            and room.totals(member) == Totals {
+              rounds: totals.rounds,
+              wipes: totals.wipes + 1,
+              own_faces: totals.own_faces + wipe.own_faces(),
+              rivals_faces: totals.rivals_faces + wipe.rivals_faces(),
+            }
+        } else {
+          room.totals(member) == totals
+        }
+    },
   )
 }
 

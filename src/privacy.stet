@@ -175,7 +175,7 @@ pub fn clock_keeps_secrets(
   proof_only(still_alike(a, b, sent_a, sent_b, viewer))
 }
 
-// Every command but the two below, including any that's added later.
+// Every command but a wipe or a name, including any that's added later.
 pub fn commands_keep_secrets(
   edit a: Room,
   edit b: Room,
@@ -191,13 +191,34 @@ pub fn commands_keep_secrets(
 
   (sent_a, sent_b) = (a.act(id, action, now, seed), b.act(id, action, now, seed))
 
-  // These commands only read the room.
-  prove identical(a, old a) and identical(b, old b)
+  // Only `back` changes the room, and it leaves the round alone.
+  prove if action is not :back { identical(a, old a) and identical(b, old b) }
+  prove look_alike(a, b, viewer) and a.is_in_round()
   proof screens_match(a, b, viewer)
   prove if action is :score { read_alike(sent_a, sent_b, viewer) } by { scores_match(a, b, viewer) }
 
   // The rest show nothing of the round but the viewer's own screen.
   prove if action is not :score { read_alike(sent_a, sent_b, viewer) }
+  proof_only(still_alike(a, b, sent_a, sent_b, viewer))
+}
+
+// Any wipe that the next proof leaves out is refused in both rooms, and for the same reason.
+pub fn refused_wipes_keep_secrets(
+  edit a: Room,
+  edit b: Room,
+  viewer: ClientId,
+  wiper: Member,
+  path: Path,
+  now: MonotonicTime,
+  seed: u64,
+) -> ProofOnly<Bool> fails nothing {
+  proved require look_alike(a, b, viewer) and a.is_in_round()
+  proved require a.members.has(wiper) and not a.may_wipe(wiper, path)
+  claim result
+
+  sent_a = a.act(wiper.id, :wipe(path), now, seed)
+  sent_b = b.act(wiper.id, :wipe(path), now, seed)
+  prove identical(a, old a) and identical(b, old b)
   proof_only(still_alike(a, b, sent_a, sent_b, viewer))
 }
 
@@ -207,89 +228,24 @@ pub fn wiping_keeps_secrets(
   edit a: Room,
   edit b: Room,
   viewer: ClientId,
-  id: ClientId,
+  wiper: Member,
   path: Path,
   now: MonotonicTime,
   seed: u64,
 ) -> ProofOnly<Bool> fails nothing {
   proved require look_alike(a, b, viewer) and a.is_in_round()
+  proved require a.members.has(wiper) and a.may_wipe(wiper, path)
   claim result
 
-  news = a.wipe_news(a.members[a.position(id)], path)
-  (sent_a, sent_b) = wipe_in_both(edit a, edit b, viewer, id, path, now, seed)
-  (shown_a, shown_b) = (a.show_boards(news), b.show_boards(news))
-  prove if is_same_reveal(a, b) { read_alike(shown_a, shown_b, viewer) } by {
-    news_matches(a, b, viewer)
-  }
-
-  proof_only(if is_same_reveal(a, b) { still_alike(a, b, sent_a, sent_b, viewer) })
-}
-
-spec fn is_same_reveal(a: Room, b: Room) -> Bool {
-  a.latest is some(game) and b.latest is some(twin) and twin.could_show(game.wall)
-}
-
-// The first half of that proof, which is about the rooms. Together they take a much longer search.
-fn wipe_in_both(
-  edit a: Room,
-  edit b: Room,
-  viewer: ClientId,
-  id: ClientId,
-  path: Path,
-  now: MonotonicTime,
-  seed: u64,
-) -> (List<Message>, List<Message>) {
-  proved require look_alike(a, b, viewer) and a.is_in_round()
-  claim if is_same_reveal(a, b) { look_alike(a, b, viewer) and a.is_in_round() }
-  claim if (old a).wipe_news((old a).members[(old a).position(id)], path) returns news
-      and a.show_boards(news) returns shown_a
-      and b.show_boards(news) returns shown_b {
-    read_alike(result.0, result.1, viewer) or (result.0 == shown_a and result.1 == shown_b)
-  }
-
-  (sent_a, sent_b) = (a.act(id, :wipe(path), now, seed), b.act(id, :wipe(path), now, seed))
-
-  // The same sponge leaves the same grout, and the two faces agree wherever it has been.
-  prove if is_same_reveal(a, b) and a.latest is some(game) and b.latest is some(twin) {
-    every spot in 0..grid.tile_count {
-      game.wall.grout[spot] == twin.wall.grout[spot]
-        and game.wall.shown[spot] == twin.wall.shown[spot]
-    }
-  }
-
-  prove if is_same_reveal(a, b) and a.latest is some(game) and b.latest is some(twin) {
-    identical(game.wall, twin.wall)
-  }
-
-  // Both rooms refuse the wipe, or both pass the turn to the same player.
-  prove a.latest is some(game) and b.latest is some(twin) and game.has_same_players_in(twin)
-  prove identical(a, old a) == identical(b, old b)
-  prove identical(a, old a)
-    or (old a.latest is some(was)
-      and was.phase is :turn(from)
-      and a.latest is some(game)
-      and b.latest is some(twin)
-      and game.passed_turn(from)
-      and twin.passed_turn(from))
-  prove a.latest is some(game) and b.latest is some(twin) and game.phase == twin.phase by {
-    if a.latest is some(x) and b.latest is some(y) { round.turns_match(x, y) }
-  }
-
-  prove if is_same_reveal(a, b) and a.latest is some(game) and b.latest is some(twin) {
-    game.looks_like(twin, none)
-  }
-
-  // The new record says the same of the viewer's own faces.
-  prove identical(a, old a)
-    or (old a.latest is some(was) and a.latest is some(game) and game.adds_record(was))
-  prove identical(b, old b)
-    or (old b.latest is some(was) and b.latest is some(twin) and twin.adds_record(was))
+  news = a.wipe_news(wiper, path)
+  prove b.wipe_news(wiper, path) == news
+  sent_a = make_wipe(edit a, wiper, path, now, seed)
+  sent_b = make_wipe(edit b, wiper, path, now, seed)
   proof {
-    if old a.latest is some(was_a)
-        and old b.latest is some(was_b)
-        and a.latest is some(x)
-        and b.latest is some(y) {
-      round.records_match(was_a, was_b, x, y)
+    if is_same_reveal(a, b)
+        and (old a.latest, old b.latest, a.latest, b.latest, wiper.seat)
+          is (some(was_a), some(was_b), some(game), some(twin), some(seat)) {
+      round.wipes_match(was_a, was_b, game, twin, seat, path)
     }
   }
 
@@ -303,11 +259,76 @@ fn wipe_in_both(
   }
 
   prove if is_same_reveal(a, b) { look_alike(a, b, viewer) and a.is_in_round() }
-  (sent_a, sent_b)
+  (shown_a, shown_b) = (a.show_boards(news), b.show_boards(news))
+  prove if is_same_reveal(a, b) { read_alike(shown_a, shown_b, viewer) } by {
+    news_matches(a, b, viewer)
+  }
+
+  proof_only(if is_same_reveal(a, b) { still_alike(a, b, sent_a, sent_b, viewer) })
 }
 
-// The viewer learns whether a guess was right. They don't learn which face a rival named, or from a
-// refusal of their own whose list has that name.
+spec fn is_same_reveal(a: Room, b: Room) -> Bool {
+  a.latest is some(game) and b.latest is some(twin) and twin.could_show(game.wall)
+}
+
+// All that an accepted wipe does to one room, so that the proof above needn't search through two.
+fn make_wipe(
+  edit room: Room,
+  wiper: Member,
+  path: Path,
+  now: MonotonicTime,
+  seed: u64,
+) -> List<Message> {
+  proved require room.members.has(wiper) and room.may_wipe(wiper, path)
+  claim room.members == with_present(old room.members, wiper.id)
+  claim identical(room, Room {
+    ..old room,
+    members: room.members,
+    latest: room.latest,
+    sure_since: room.sure_since,
+    turn_began: now,
+  })
+
+  claim (old room.latest, room.latest, wiper.seat) is (some(was), some(game), some(seat))
+    and game.follows_wipe(was, seat, path)
+  claim room.is_in_round()
+  claim room.sure_since.size == old room.sure_since.size
+    and every seat, since in old room.sure_since {
+      room.sure_since[seat] == since or (since is none and room.sure_since[seat] == now)
+    }
+
+  claim if (old room).wipe_news(wiper, path) returns news and room.show_boards(news) returns shown {
+    result == shown
+  }
+
+  prove room.members[room.position(wiper.id)] == wiper
+  room.act(wiper.id, :wipe(path), now, seed)
+}
+
+// The viewer doesn't learn from a refusal of their own whose list has that name.
+pub fn refused_names_keep_secrets(
+  edit a: Room,
+  edit b: Room,
+  viewer: ClientId,
+  id: ClientId,
+  name_a: Text,
+  name_b: Text,
+  now: MonotonicTime,
+  seed: u64,
+) -> ProofOnly<Bool> fails nothing {
+  proved require look_alike(a, b, viewer) and a.is_in_round()
+  proved require not a.may_name(id, name_a)
+  proved require if id == viewer { name_a == name_b } else { not b.may_name(id, name_b) }
+  claim result
+
+  prove not b.may_name(id, name_b)
+  sent_a = a.act(id, :name_face(name_a), now, seed)
+  sent_b = b.act(id, :name_face(name_b), now, seed)
+  prove identical(a, old a) and identical(b, old b)
+  proof_only(still_alike(a, b, sent_a, sent_b, viewer))
+}
+
+// The viewer learns whether any other guess was right, but not which face a rival named.
 pub fn naming_keeps_secrets(
   edit a: Room,
   edit b: Room,
@@ -319,36 +340,75 @@ pub fn naming_keeps_secrets(
   seed: u64,
 ) -> ProofOnly<Bool> fails nothing {
   proved require look_alike(a, b, viewer) and a.is_in_round()
-  proved require if id == viewer {
-    name_a == name_b
-  } else {
-    a.may_name(id, name_a) == b.may_name(id, name_b)
-  }
-
+  proved require a.may_name(id, name_a)
+  proved require if id == viewer { name_a == name_b } else { b.may_name(id, name_b) }
   proved require a.would_win(id, name_a) == b.would_win(id, name_b)
   claim result
 
-  prove a.may_name(id, name_a) == b.may_name(id, name_b)
-  sent_a = a.act(id, :name_face(name_a), now, seed)
-  sent_b = b.act(id, :name_face(name_b), now, seed)
-  prove a.members == b.members
-  prove a.latest is some(game) and b.latest is some(twin) and game.phase == twin.phase
-
-  // Naming leaves the wall alone.
-  prove identical(a.latest?.wall, b.latest?.wall)
-
-  // The name is refused in both rooms, wrong in both or right in both.
-  prove a.latest is some(game) and b.latest is some(twin) and game.looks_like(twin, none) by {
-    cases (old a).may_name(id, name_a)
-    cases (old a).would_win(id, name_a)
+  prove b.may_name(id, name_b)
+  namer = a.members[a.position(id)]
+  spec is_wrong = not a.would_win(id, name_a)
+  sent_a = give_name(edit a, namer, name_a, now, seed)
+  sent_b = give_name(edit b, namer, name_b, now, seed)
+  proof {
+    if is_wrong
+        and (old a.latest, old b.latest, a.latest, b.latest, namer.seat)
+          is (some(was_a), some(was_b), some(game), some(twin), some(seat)) {
+      round.wrong_names_match(was_a, was_b, game, twin, seat)
+    }
   }
 
+  prove a.members.size == b.members.size
+    and every at, member in a.members { member == b.members[at] }
+  prove a.members == b.members
+  prove if is_wrong { look_alike(a, b, viewer) }
+  prove if (old a).would_win(id, name_a) { look_alike(a, b, viewer) }
   prove look_alike(a, b, viewer)
-  prove if not (old a).may_name(id, name_a) { read_alike(sent_a, sent_b, viewer) }
 
   // The news of a wrong name doesn't say which it was.
-  prove if a.is_in_round() { read_alike(sent_a, sent_b, viewer) } by { news_matches(a, b, viewer) }
+  if a.is_in_round() {
+    (told_a, told_b) = (a.announce(wrong_name_news(namer)), b.announce(wrong_name_news(namer)))
+    prove read_alike(told_a, told_b, viewer) by { news_matches(a, b, viewer) }
+  }
+
   proof_only(still_alike(a, b, sent_a, sent_b, viewer))
+}
+
+// All that an accepted name does to one room.
+fn give_name(
+  edit room: Room,
+  namer: Member,
+  name: Text,
+  now: MonotonicTime,
+  seed: u64,
+) -> List<Message> {
+  proved require room.members.has(namer) and room.may_name(namer.id, name)
+  spec is_right = (old room).would_win(namer.id, name)
+  claim room.members.size == old room.members.size and every at, was in old room.members {
+    room.members[at]
+      == if was.id == namer.id {
+        Member { ..was, is_away: false, wins: was.wins + Int(is_right) }
+      } else {
+        was
+      }
+  }
+
+  claim (old room.latest, room.latest, namer.seat) is (some(was), some(game), some(seat))
+    and if is_right { game.follows_win(was, seat) } else { game.follows_wrong_name(was, seat) }
+    and identical(room, Room {
+      ..old room,
+      members: room.members,
+      latest: room.latest,
+      turn_began: if was.phase == :turn(seat) { now } else { old room.turn_began },
+      round_ended: if room.is_in_round() { old room.round_ended } else { now },
+    })
+
+  claim if room.is_in_round() and room.announce(wrong_name_news(namer)) returns told {
+    result == told
+  }
+
+  prove room.members[room.position(namer.id)] == namer
+  room.act(namer.id, :name_face(name), now, seed)
 }
 
 // Any two deals that give the viewer the same wall and shortlist are announced in the same way. The

@@ -1,6 +1,6 @@
 // The players who sit together, and what each of them is told. A method returns its messages, and
 // the hall delivers them.
-part bots, counting, privacy
+part bots, counting, line, privacy
 
 import random
 import ./command { Action, Name }
@@ -55,10 +55,12 @@ pub type Room {
     if member.seat is some(seat) { @latest is some(game) and game.is_seat_of(seat, member.name) }
   }
 
-  // Between deals, members only move up the line. If the first wiper has left, all of them have.
-  claim every at, member in @members {
-    if member.seat is some(seat) { at < seat or (at == seat and @members[0].seat == 0) }
+  // Those who were dealt in stand in line in the order of their seats.
+  claim every i in 0..@members.size, j in 0..i {
+    if @members[j].seat is some(ahead) and @members[i].seat is some(behind) { ahead < behind }
   }
+
+  claim every member in @members { member.skill is none or not member.is_away }
 
   // A seat's wait to name the face is running exactly if it has one face left.
   claim if @latest is some(game) { tracks_sureness(@sure_since, game) }
@@ -70,6 +72,12 @@ pub type Room {
 spec fn tracks_sureness(sure_since: [MonotonicTime?], game: Round) -> Bool {
   sure_since.size == game.seat_count()
     and every seat, since in sure_since { (since is not none) == game.has_only_truth(seat) }
+}
+
+// The silence that's excused after a round is counted from the very move that ended it.
+spec fn notes_ending(before: Room, after: Room, now: MonotonicTime) -> Bool {
+  has_ended = before.is_in_round() and not after.is_in_round()
+  after.round_ended == if has_ended { now } else { before.round_ended }
 }
 
 pub fn Room.new(name: Name, turn_time: Duration) -> Room { Room { name, turn_time } }
@@ -93,6 +101,17 @@ fn Room.is_playing(self, id: ClientId) -> Bool {
 // Whether this member keeps their seat, however long ago they last typed. Someone who is waiting
 // for a round to end has nothing to type, so their silence only counts from when it does.
 pub fn Room.excuses_silence(self, id: ClientId, now: MonotonicTime) -> Bool {
+  claim every member in @members {
+    is_waiting = @is_in_round() or now < @round_ended + 30m
+    is_still_in = @latest is some(game)
+      and game.phase is :turn(_)
+      and member.seat is some(seat)
+      and game.is_playing(seat)
+    if member.id == id {
+      result == (is_still_in or (is_waiting and not member.is_away))
+    }
+  }
+
   if @members[@position(id)].is_away { return @is_playing(id) }
   @is_in_round() or now < @excused_until()
 }
@@ -108,6 +127,7 @@ pub fn Room.join(edit self, id: ClientId, name: Name, now: MonotonicTime) -> Lis
     == ((old @members.size < 6 or (old @members).any(member => member.skill is not none))
       and (old @members).all(member => member.name != name))
   claim if fails { identical(self, old self) }
+  claim notes_ending(old self, self, now)
   claim (fails :name_taken) == (old @members).any(member => member.name == name)
 
   // A newcomer has no seat, even if they take the name of a player who left.
@@ -163,6 +183,7 @@ fn Room.welcome(self, name: Name) -> Text {
 pub fn Room.leave(edit self, id: ClientId, now: MonotonicTime) -> List<Message> {
   claim before Round.withdraw(_, seat) { (old self).sits_in(id, seat) }
   claim @members == (old @members).filter(member => member.id != id)
+  claim notes_ending(old self, self, now)
 
   member = @members.remove(@position(id))
   news = "{member.name} left.\n"
@@ -214,15 +235,33 @@ pub fn Room.act(
     }
   }
 
-  // Whoever comes and goes, nobody is kept from the first wipe or gets it again ahead of the rest.
+  // Nobody is kept from the first wipe or gets it again ahead of the rest, or loses their place in
+  // line by being away.
   claim if action is :start and not (old self).is_in_round() {
-    every was in old @members, member in @members {
-      if member.id == was.id and was.seat is some(before) {
-        member.seat is some(after)
-          and if before == 0 { after == @members.size - 1 } else { after < before }
-      }
-    }
+    moves_line_along(old @members, @members) and seats_in_order(@members)
   }
+
+  // Everyone is dealt in but those who are away, and nobody else is.
+  claim if action is :start and not (old self).is_in_round() {
+    @latest is some(game)
+      and game.seat_count() == @members.count(member => not member.is_away)
+      and every member in @members {
+        member.is_away != (member.seat is some(seat) and game.is_playing(seat))
+      }
+  }
+
+  // No command makes anyone away, and only these bring them back, if they aren't refused.
+  claim every was in old @members, member in @members {
+    is_back =
+      was.id == id and action is :back | :start | :wipe(_) | :name_face(_) and refuse never called
+    if member.id == was.id { member.is_away == (was.is_away and not is_back) }
+  }
+
+  claim every was in old @members {
+    if action is :back and was.id == id { (refuse never called) == was.is_away }
+  }
+
+  claim notes_ending(old self, self, now)
 
   // A wait to name the face runs from the move that began it, and only a deal cancels it.
   claim if action is not :start {
@@ -265,7 +304,16 @@ pub fn Room.act(
   }
 }
 
-fn Room.note_present(edit self, id: ClientId) { @members[@position(id)].is_away = false }
+fn Room.note_present(edit self, id: ClientId) {
+  claim identical(self, Room { ..old self, members: @members })
+  claim @members == with_present(old @members, id)
+
+  @members[@position(id)].is_away = false
+}
+
+spec fn with_present(members: [Member], id: ClientId) -> [Member] {
+  members.map(member => Member { ..member, is_away: member.is_away and member.id != id })
+}
 
 // Everyone's score, as far as someone in the seat `viewer`, or a watcher, may know it.
 fn Room.score_rows(self, viewer: Seat?) -> List<score.Row> {
@@ -334,13 +382,13 @@ fn Room.name_face(edit self, member: Member, name: Str, now: MonotonicTime) -> L
   @game().name_face(seat, name)
   if had_turn { @turn_began = now }
   @note_present(member.id)
-  if @game().phase != :won(seat) {
-    return @report("{member.name} named the wrong face, and is out.\n", now)
-  }
+  if @game().phase != :won(seat) { return @report(wrong_name_news(member), now) }
 
   @members[@position(member.id)].wins += 1
   @report("", now)
 }
+
+fn wrong_name_news(member: Member) -> Text { "{member.name} named the wrong face, and is out.\n" }
 
 // The clock never runs out on a bot.
 pub fn Room.is_overdue(self, now: MonotonicTime) -> Bool {
@@ -348,7 +396,14 @@ pub fn Room.is_overdue(self, now: MonotonicTime) -> Bool {
 }
 
 pub fn Room.end_overdue_turn(edit self, now: MonotonicTime) -> List<Message> {
-  claim @members == old @members
+  // A person whose turn runs out is away, and nothing else about a member changes.
+  claim @members.size == old @members.size and every at, was in old @members {
+    has_missed =
+      (old self).is_overdue(now) and was.seat is some(seat) and old @latest?.phase == :turn(seat)
+    @members[at] == Member { ..was, is_away: was.is_away or has_missed }
+  }
+
+  claim notes_ending(old self, self, now)
   claim if now - old @turn_began < old @turn_time { identical(self, old self) }
   claim before Round.miss_turn(_, seat) {
     every member in old @members {
@@ -406,20 +461,6 @@ fn carry_forward(edit members: List<Member>, latest: Round?) {
   }
 
   for at in 0..members.size { members[at].earlier = members[at].tally(latest, none) }
-}
-
-// Returns the names in the order of their seats. The first wipe is an advantage, so whoever had it
-// goes to the back of the line. Whoever is away keeps their place in it, but gets no seat.
-fn assign_seats(edit members: List<Member>) -> List<Text> {
-  if members.find_where(member => member.seat == 0) is some(at) { members.push(members.remove(at)) }
-
-  var names = List<Text>()
-  for edit member in members {
-    member.seat = if member.is_away { none } else { names.size }
-    if not member.is_away { names.push(member.name) }
-  }
-
-  names
 }
 
 fn Room.look(self, seat: Seat?, is_away: Bool) -> Text {

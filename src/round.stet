@@ -222,37 +222,64 @@ pub proof fn crossings_match(a: Round, b: Round) {
   }
 }
 
-// Where the turn passes to depends only on who is still in.
-pub proof fn turns_match(a: Round, b: Round) {
-  claim every from: Seat {
-    if a.passed_turn(from) and b.passed_turn(from) and a.has_same_players_in(b) {
-      a.phase == b.phase
-    }
+// A wipe that uncovers the same tiles in two rounds leaves them looking alike, from any seat.
+pub proof fn wipes_match(was_a: Round, was_b: Round, a: Round, b: Round, seat: Seat, path: Path) {
+  require was_a.looks_like(was_b, none), b.could_show(a.wall)
+  require a.follows_wipe(was_a, seat, path), b.follows_wipe(was_b, seat, path)
+  claim a.looks_like(b, none)
+  claim every viewer: Seat {
+    if was_a.looks_like(was_b, viewer) { a.looks_like(b, viewer) }
   }
+
+  // The same sponge leaves the same grout, and the two faces agree wherever it has been.
+  prove every spot in 0..tile_count {
+    a.wall.grout[spot] == b.wall.grout[spot] and a.wall.shown[spot] == b.wall.shown[spot]
+  }
+
+  prove identical(a.wall, b.wall)
+  prove a.phase == b.phase
+  prove wipes_look_alike(a.wipes, b.wipes, none)
 }
 
-pub spec fn Round.passed_turn(self, from: Seat) -> Bool { passes_turn(@players, from, @phase) }
-
-pub spec fn Round.has_same_players_in(self, other: Round) -> Bool {
-  @players.size == other.players.size and every at, player in @players {
-    (player.standing is :playing) == (other.players[at].standing is :playing)
-  }
-}
-
-// A wipe that looks the same to a watcher in two rounds looks the same from a seat too.
-pub proof fn records_match(was_a: Round, was_b: Round, a: Round, b: Round) {
-  claim if a.adds_record(was_a) and b.adds_record(was_b) and a.looks_like(b, none) {
-    every seat: Seat {
-      if was_a.looks_like(was_b, seat) { a.looks_like(b, seat) }
-    }
-  }
-}
-
-pub spec fn Round.adds_record(self, before: Round) -> Bool {
+// The sponge has done its work, the wipe is recorded, and the turn has passed on.
+pub spec fn Round.follows_wipe(self, before: Round, seat: Seat, path: Path) -> Bool {
   @players == before.players
+    and passes_turn(@players, seat, @phase)
+    and is_wiped(before.wall, @wall, path, @truth.portrait)
     and @wipes.last() is some(record)
     and @wipes == before.wipes + [record]
+    and record.seat == seat
+    and record.path == path
+    and record.reach == before.wall.reach(path)
     and records_help(record, @players, before.wall, @wall)
+}
+
+// A wrong name leaves them looking alike too, whichever it was.
+pub proof fn wrong_names_match(was_a: Round, was_b: Round, a: Round, b: Round, seat: Seat) {
+  require was_a.looks_like(was_b, none)
+  require a.follows_wrong_name(was_a, seat), b.follows_wrong_name(was_b, seat)
+  claim a.looks_like(b, none)
+  claim every viewer: Seat {
+    if was_a.looks_like(was_b, viewer) { a.looks_like(b, viewer) }
+  }
+
+  prove a.phase == b.phase
+}
+
+pub spec fn Round.follows_win(self, before: Round, seat: Seat) -> Bool {
+  @phase == :won(seat)
+    and @players == before.players
+    and identical(@wall, before.wall)
+    and @wipes == before.wipes
+}
+
+pub spec fn Round.follows_wrong_name(self, before: Round, seat: Seat) -> Bool {
+  opaque
+  is_same_deal(before, self)
+    and identical(@wall, before.wall)
+    and @wipes == before.wipes
+    and puts_out(before, self, seat)
+    and @players[seat].standing is :named_wrong(_)
 }
 
 // A tally tells its viewer nothing of a rival's faces while the round is under way.
@@ -424,16 +451,7 @@ pub fn Round.wipe(edit self, seat: Seat, path: Path) fails Refusal {
       and any at in 0..(old @wall).reach(path) { (old @wall).shown[path.spots[at]] is none })
   claim if fails { identical(self, old self) }
   claim @players == old @players
-  claim if succeeds { passes_turn(@players, seat, @phase) }
-  claim if succeeds { is_wiped(old @wall, @wall, path, @truth.portrait) }
-  claim if succeeds {
-    @wipes.last() is some(record)
-      and @wipes == old @wipes + [record]
-      and record.seat == seat
-      and record.path == path
-      and record.reach == (old @wall).reach(path)
-      and records_help(record, @players, old @wall, @wall)
-  }
+  claim if succeeds { @follows_wipe(old self, seat, path) }
 
   @check_playing(seat)
   if @phase != :turn(seat) { fail Refusal.not_your_turn }
@@ -488,7 +506,7 @@ pub fn Round.name_face(edit self, seat: Seat, name: Str) fails Refusal {
   claim if succeeds and @phase != :won(seat) {
     @players[seat].standing is :named_wrong(face)
       and face.lower_ascii() == name.lower_ascii()
-      and puts_out(old self, self, seat)
+      and @follows_wrong_name(old self, seat)
   }
 
   @check_playing(seat)
