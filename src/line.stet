@@ -34,9 +34,6 @@ fn assign_seats(edit members: List<Member>) -> List<Text> {
   spec line = members
   var names = List<Text>()
   for at in 0..members.size {
-    invariant members.size == line.size
-      and every i, was in line { members[i] == Member { ..was, seat: members[i].seat } }
-
     invariant names.size == line[..at].count(member => not member.is_away)
     invariant every i in 0..at {
       if members[i].is_away {
@@ -47,10 +44,6 @@ fn assign_seats(edit members: List<Member>) -> List<Text> {
           and seat < names.size
           and names[seat] == members[i].name
       }
-    }
-
-    invariant every i in 0..at, j in 0..i {
-      if members[j].seat is some(ahead) and members[i].seat is some(behind) { ahead < behind }
     }
 
     edit member = members[at]

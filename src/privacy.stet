@@ -238,7 +238,6 @@ pub fn wiping_keeps_secrets(
   claim result
 
   news = a.wipe_news(wiper, path)
-  prove b.wipe_news(wiper, path) == news
   sent_a = make_wipe(edit a, wiper, path, now, seed)
   sent_b = make_wipe(edit b, wiper, path, now, seed)
   proof {
@@ -258,7 +257,6 @@ pub fn wiping_keeps_secrets(
     }
   }
 
-  prove if is_same_reveal(a, b) { look_alike(a, b, viewer) and a.is_in_round() }
   (shown_a, shown_b) = (a.show_boards(news), b.show_boards(news))
   prove if is_same_reveal(a, b) { read_alike(shown_a, shown_b, viewer) } by {
     news_matches(a, b, viewer)
@@ -292,16 +290,11 @@ fn make_wipe(
   claim (old room.latest, room.latest, wiper.seat) is (some(was), some(game), some(seat))
     and game.follows_wipe(was, seat, path)
   claim room.is_in_round()
-  claim room.sure_since.size == old room.sure_since.size
-    and every seat, since in old room.sure_since {
-      room.sure_since[seat] == since or (since is none and room.sure_since[seat] == now)
-    }
-
+  claim keeps_waits(old room.sure_since, room.sure_since, now)
   claim if (old room).wipe_news(wiper, path) returns news and room.show_boards(news) returns shown {
     result == shown
   }
 
-  prove room.members[room.position(wiper.id)] == wiper
   room.act(wiper.id, :wipe(path), now, seed)
 }
 
@@ -358,12 +351,8 @@ pub fn naming_keeps_secrets(
     }
   }
 
-  prove a.members.size == b.members.size
-    and every at, member in a.members { member == b.members[at] }
   prove a.members == b.members
-  prove if is_wrong { look_alike(a, b, viewer) }
   prove if (old a).would_win(id, name_a) { look_alike(a, b, viewer) }
-  prove look_alike(a, b, viewer)
 
   // The news of a wrong name doesn't say which it was.
   if a.is_in_round() {

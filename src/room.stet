@@ -74,6 +74,12 @@ spec fn tracks_sureness(sure_since: [MonotonicTime?], game: Round) -> Bool {
     and every seat, since in sure_since { (since is not none) == game.has_only_truth(seat) }
 }
 
+spec fn keeps_waits(before: [MonotonicTime?], after: [MonotonicTime?], now: MonotonicTime) -> Bool {
+  after.size == before.size and every seat, since in before {
+    after[seat] == since or (since is none and after[seat] == now)
+  }
+}
+
 // The silence that's excused after a round is counted from the very move that ended it.
 spec fn notes_ending(before: Room, after: Room, now: MonotonicTime) -> Bool {
   has_ended = before.is_in_round() and not after.is_in_round()
@@ -264,11 +270,7 @@ pub fn Room.act(
   claim notes_ending(old self, self, now)
 
   // A wait to name the face runs from the move that began it, and only a deal cancels it.
-  claim if action is not :start {
-    @sure_since.size == old @sure_since.size and every seat, since in old @sure_since {
-      @sure_since[seat] == since or (since is none and @sure_since[seat] == now)
-    }
-  }
+  claim if action is not :start { keeps_waits(old @sure_since, @sure_since, now) }
 
   // A win is counted for the first to name the true face, and for nobody else.
   claim @members.size == old @members.size and every member in old @members {
@@ -353,6 +355,8 @@ fn Room.wipe(edit self, member: Member, path: Path, now: MonotonicTime) -> List<
       and @show_boards(news) returns shown {
     result == shown
   }
+
+  claim keeps_waits(old @sure_since, @sure_since, now)
 
   seat = @seat_of(member)
   news = @wipe_news(member, path)

@@ -235,10 +235,6 @@ pub proof fn wipes_match(was_a: Round, was_b: Round, a: Round, b: Round, seat: S
   prove every spot in 0..tile_count {
     a.wall.grout[spot] == b.wall.grout[spot] and a.wall.shown[spot] == b.wall.shown[spot]
   }
-
-  prove identical(a.wall, b.wall)
-  prove a.phase == b.phase
-  prove wipes_look_alike(a.wipes, b.wipes, none)
 }
 
 // The sponge has done its work, the wipe is recorded, and the turn has passed on.
@@ -262,8 +258,6 @@ pub proof fn wrong_names_match(was_a: Round, was_b: Round, a: Round, b: Round, s
   claim every viewer: Seat {
     if was_a.looks_like(was_b, viewer) { a.looks_like(b, viewer) }
   }
-
-  prove a.phase == b.phase
 }
 
 pub spec fn Round.follows_win(self, before: Round, seat: Seat) -> Bool {
