@@ -2,21 +2,25 @@
 import tasks
 import server/scenarios { checkpoint, close, send_sigterm, wait, write_bytes }
 
-fn with_server(scenario: fn()) {
-  scenarios.run(main, settings: ["--listen", "127.0.0.1:8090"], scenario)
+// Without a `turn_time`, the server uses its own default.
+fn with_server(turn_time: Duration? = none, scene: fn()) {
+  var settings: List<Text> = ["--listen", "127.0.0.1:8090"]
+  if turn_time is some(time) { settings.extend(["--turn-time", "{time}"]) }
+  scenarios.run(main, settings: settings, scene)
 }
 
-fn with_turn_time(turn_time: Duration, scenario: fn()) {
-  settings: List<Text> = ["--listen", "127.0.0.1:8090", "--turn-time", "{turn_time}"]
-  scenarios.run(main, settings: settings, scenario)
-}
-
-// Sends text on the named connection, which stays open, and returns what arrives within a second.
+// Types `text` on the named connection, which stays open. Returns anything unread and the reply,
+// which takes a tenth of a second, or returns "" if nothing arrives for a whole second.
 fn send(connection: Str, text: Str) -> Text {
   write_bytes(connection, text, 1s).bytes().utf8_lossy()
 }
 
+// Reads without typing, so it doesn't break a player's silence.
 fn receive(connection: Str) -> Text { send(connection, "") }
+
+fn skip_unread(connections: [Str]) {
+  for connection in connections { _ = receive(connection) }
+}
 
 // Seats each player in the main room, on a connection of the same name with nothing left unread.
 fn seat(players: [Str]) {
@@ -24,7 +28,7 @@ fn seat(players: [Str]) {
     expect send(player, "join {player}\n").contains("Welcome, {player}.")
   }
 
-  for player in players { _ = receive(player) }
+  skip_unread(players)
 }
 
 // A titled picture, as a player reads it off the screen: ten rows of 21 characters.
@@ -116,7 +120,7 @@ test "a leaver's turn passes on, and a newcomer with their name only watches" wi
 
 // Plays a round to its end, and returns the order of turns that it was announced with.
 fn play_round(players: [Str]) -> Text {
-  for player in players { _ = receive(player) }
+  skip_unread(players)
   screens = [send(players[0], "start\n"), receive(players[1])]
   _ = send(players[0], "name {true_face(screens.map(screen => faces(screen))).title}\n")
   order = screens[0].cut_text("The order is ").1 else panic("no round was dealt")
@@ -231,7 +235,7 @@ test "a refused move is private, and a long wipe clogs" with scenarios {
     expect send("bob", "review\n") == "! There's a review once a round is over.\n"
     expect receive("ann") == ""
     expect send("ann", "wipe a1 b1 c1 d1 e1 f1\n").contains(" and smeared ")
-    _ = receive("bob")
+    skip_unread(["bob"])
     expect send("bob", "wipe a1\n")
       == "! The sponge has to uncover a tile that hasn't been shown yet.\n"
     expect receive("ann") == ""
@@ -286,7 +290,7 @@ test "a wrong name is kept from rivals, and the face is revealed when all are ou
     seat(["ann", "bob"])
     lists = start(["ann", "bob"])
     truth = true_face(lists)
-    wrong = lists.map(list => list.filter(face => face != truth)[0].title)
+    wrong = [0, 1].map(seat => wrong_face(lists, seat).title)
 
     expect send("ann", "name {wrong[0]}\n").ends_with("You're out of this round.\n")
     expect receive("bob")
@@ -407,8 +411,7 @@ test "when a player drops out, the clock starts again only if the turn was their
     players: List<Str> = ["ann", "bob", "cy"]
     seat(players)
     lists = start(players)
-    own = lists[if dropper == "ann" { 0 } else { 1 }]
-    wrong = own.filter(face => face != true_face(lists))[0].title
+    wrong = wrong_face(lists, if dropper == "ann" { 0 } else { 1 }).title
 
     wait(100s)
     _ = send(dropper, if is_by_leaving { "quit\n" } else { "name {wrong}\n" })
@@ -425,7 +428,7 @@ test "a player who stops reading holds nobody up, and is cut off" with scenarios
     for _ in 0..60 {
       truth = true_face(start(["ann", "bob"]))
       expect send("ann", "name {truth.title}\n").contains("ann named {truth.title}, and wins!")
-      _ = receive("bob")
+      skip_unread(["bob"])
     }
 
     reply = write_bytes("cy", "", 1s)
@@ -464,7 +467,7 @@ test "a silent player loses their seat after half an hour" with scenarios {
 }
 
 test "a player can use all of a turn that's longer than half an hour" with scenarios {
-  with_turn_time(1h, () => {
+  with_server(turn_time: 1h, () => {
     seat(["ann"])
     expect send("ann", "start\n").contains("A turn lasts 3600s.")
     wait(59m)
@@ -491,7 +494,7 @@ test "silent players get both of their turns in full, and only then lose their s
   players = everyone[..each(1, 2, 6)]
   turn_time = each(2m, 10m, 45m)
   time_before_deal = each(1s, 29m)
-  with_turn_time(turn_time, () => {
+  with_server(turn_time: turn_time, () => {
     seat(players)
     wait(time_before_deal)
     _ = start(players)
@@ -512,7 +515,7 @@ test "silent players get both of their turns in full, and only then lose their s
 }
 
 test "half a line can wait out a long turn too" with scenarios {
-  with_turn_time(1h, () => {
+  with_server(turn_time: 1h, () => {
     seat(["ann"])
     _ = send("ann", "start\nwipe")
     wait(59m)
@@ -585,7 +588,7 @@ test "after a round, the asker alone is shown anyone's shortlist, even a leaver'
     seat(["di"])
     _ = send("ann", "name {truth.title}\n")
     seat(["bob"])
-    for player in ["ann", "di"] { _ = receive(player) }
+    skip_unread(["ann", "di"])
 
     screen = send("di", "review BOB\n")
     expect faces(screen) == lists[1] and screen.lines().all(line => line.char_count() <= 80)
@@ -672,7 +675,7 @@ test "a room closes with its last person, bots and all" with scenarios {
 // arrives, so src/room.tests has the exact times.
 data Heard { text: Text, at: Int }
 
-// Sends `text`, and reads until `wanted` has arrived.
+// For what the clock or a bot will bring: types `text`, and reads on until `wanted` has arrived.
 fn await(connection: Str, text: Str, wanted: Str, timeout: Duration = 1m) -> Heard {
   reply = scenarios.write_bytes_until(connection, text, timeout, it => it.bytes().contains(wanted))
   heard = Heard { text: reply.bytes().utf8_lossy(), at: checkpoint().at }
@@ -686,7 +689,7 @@ test "an easy bot wipes where its faces first differ, three seconds into its tur
     _ = send("ann", "bot easy\n")
     truth = true_face(start(["ann", "bob"]))
     _ = send("bob", "quit\n")
-    _ = receive("ann")
+    skip_unread(["ann"])
     began = checkpoint().at
     _ = send("ann", "wipe a1\n")
     move = await("ann", "", "Your turn.")
@@ -709,7 +712,7 @@ test "an easy bot wipes where its faces first differ, three seconds into its tur
 
 test "the turn clock never runs out on a bot, which plays on when every person is out"
     with scenarios {
-  with_turn_time(1s, () => {
+  with_server(turn_time: 1s, () => {
     seat(["ann"])
     began = checkpoint().at
     _ = send("ann", "bot easy\nstart\n")
@@ -726,7 +729,7 @@ test "the turn clock never runs out on a bot, which plays on when every person i
 
 test "a bot wins at its own pace after the wipe that leaves it one face" with scenarios {
   (skill, delay) = each(("easy", 20_000), ("sharp", 5000))
-  with_turn_time(1s, () => {
+  with_server(turn_time: 1s, () => {
     seat(["ann"])
     _ = send("ann", "bot {skill}\n")
     for wins in ["1 win", "2 wins"] {
@@ -800,7 +803,7 @@ const caveat = "This round's faces may not be counted until it's over."
 
 // The lines below the heading. Each row is given as its name and five numbers.
 fn score_of(connection: Str) -> List<Text> {
-  _ = receive(connection)
+  skip_unread([connection])
   lines = send(connection, "score\n").lines().map(line => line.words().list().join(" "))
   expect lines[0] == "Player rounds wins wipes for themselves for rivals"
   lines[1..]
@@ -824,9 +827,7 @@ test "a round counts from its deal, even if nobody wins it, but not for a watche
     players: List<Str> = ["ann", "bob"]
     seat(players)
     lists = start(players)
-    for at, player in players {
-      _ = send(player, "name {lists[at].filter(face => face != true_face(lists))[0].title}\n")
-    }
+    for at, player in players { _ = send(player, "name {wrong_face(lists, at).title}\n") }
 
     expect send("ann", "start\n").contains("Round 2.")
     seat(["cy"])
@@ -845,7 +846,7 @@ fn review_totals(review: Str, player: Str) -> (Int, Int) {
 }
 
 test "the score adds up the reviews, and a new bot inherits nothing" with scenarios {
-  with_turn_time(2s, () => {
+  with_server(turn_time: 2s, () => {
     seat(["ann"])
     _ = send("ann", "bot easy\n")
     var reviews = List<Text>()
@@ -886,7 +887,7 @@ test "a name that arrives just after the next deal is refused" with scenarios {
     var lists = start(["ann", "bob"])
     for _ in 0..5 {
       dealt = send("ann", "name {true_face(lists).title}\nstart\n")
-      _ = receive("bob")
+      skip_unread(["bob"])
       for face in lists[1] {
         expect send("bob", "name {face.title}\n") == "! No face on your shortlist has that name.\n"
       }
@@ -906,11 +907,11 @@ fn wrong_face(shortlists: [List<Drawing>], seat: Int) -> Drawing {
 }
 
 test "someone who has walked away sits out the next round" with scenarios {
-  with_turn_time(2s, () => {
+  with_server(turn_time: 2s, () => {
     seat(["ann", "bob"])
     lists = start(["ann", "bob"])
     _ = await("ann", "name {wrong_face(lists, 0).title}\n", "Type start for another round.")
-    _ = receive("bob")
+    skip_unread(["bob"])
     dealt = send("ann", "who\nstart\n")
     expect dealt.contains("Round 2. The order is ann. ")
     expect dealt.starts_with("In room main: ann, bob (away).\n")
@@ -929,21 +930,13 @@ test "someone who has walked away sits out the next round" with scenarios {
         ["bob 1 0 0 0 0", "ann 2 0 0 0 0"]
       }
 
-    _ = receive("bob")
+    skip_unread(["bob"])
     expect send("bob", "start\n").contains("Round 3. The order is bob, ann.")
   })
 }
 
-// Sends a line, and returns the reply without waiting long enough for a turn to run out.
-fn ask(connection: Str, line: Str) -> Text { await(connection, "{line}\n", "\n").text }
-
-// Throws away what has arrived, as quickly.
-fn catch_up(players: [Str]) {
-  for player in players { _ = await(player, "who\n", "In room") }
-}
-
 test "someone who is away keeps their place in line, and comes back by saying so" with scenarios {
-  with_turn_time(2s, () => {
+  with_server(turn_time: 2s, () => {
     players: List<Str> = ["ann", "bob", "cy"]
     seat(players)
     truth = true_face(start(players))
@@ -951,28 +944,31 @@ test "someone who is away keeps their place in line, and comes back by saying so
     _ = await("cy", "wipe b1\n", "cy uncovered B1.")
     _ = await("ann", "name {truth.title}\n", "and wins!")
     expect await("bob", "", "and wins!").text.ends_with("for another round.\n{away_line}")
-    catch_up(players)
+    skip_unread(players)
 
-    dealt = [ask("ann", "start"), await("cy", "", "Your turn.").text]
+    dealt = [send("ann", "start\n"), await("cy", "", "Your turn.").text]
     expect dealt[0].contains("Round 2. The order is cy, ann. ")
-    expect ask("ann", "who") == "In room main: bob (away), cy, ann (1 win).\n"
+    expect send("ann", "who\n") == "In room main: bob (away), cy, ann (1 win).\n"
     _ = await("bob", "", away_line)
-    expect ask("bob", "look").ends_with("Waiting for cy to wipe.\n{away_line}")
-    expect ask("bob", "score\n").starts_with("Player")
-    for line in ["wipe a1", "name ada", "start"] { expect ask("bob", line).starts_with("! ") }
-    expect ask("bob", "who") == "In room main: bob (away), cy, ann (1 win).\n"
-
-    expect ask("bob", "back") == "bob is back.\n"
-    expect ask("bob", "back") == "! You aren't away.\n"
-    for player in ["ann", "cy"] {
-      expect ask(player, "who") == "bob is back.\nIn room main: bob, cy, ann (1 win).\n"
+    expect send("bob", "look\n").ends_with("Waiting for cy to wipe.\n{away_line}")
+    expect send("bob", "score\n\n").starts_with("Player")
+    for line in ["wipe a1", "name ada", "start"] {
+      expect send("bob", "{line}\n").starts_with("! ")
     }
 
-    screen = ask("bob", "look")
+    expect send("bob", "who\n") == "In room main: bob (away), cy, ann (1 win).\n"
+
+    expect send("bob", "back\n") == "bob is back.\n"
+    expect send("bob", "back\n") == "! You aren't away.\n"
+    for player in ["ann", "cy"] {
+      expect send(player, "who\n") == "bob is back.\nIn room main: bob, cy, ann (1 win).\n"
+    }
+
+    screen = send("bob", "look\n")
     expect faces(screen) == [] and screen.ends_with("You'll be dealt into the next round.\n")
-    expect ask("cy", "name {true_face(dealt.map(it => faces(it))).title}").contains("and wins!")
-    expect ask("cy", "review bob") == "! Nobody of that name was dealt into the round.\n"
-    expect ask("cy", "start").contains("Round 3. The order is bob, ann, cy. ")
+    expect send("cy", "name {true_face(dealt.map(it => faces(it))).title}\n").contains("and wins!")
+    expect send("cy", "review bob\n") == "! Nobody of that name was dealt into the round.\n"
+    expect send("cy", "start\n").contains("Round 3. The order is bob, ann, cy. ")
   })
 }
 
@@ -981,29 +977,30 @@ fn miss_a_turn() -> Drawing {
   seat(["ann", "bob"])
   truth = true_face(start(["ann", "bob"]))
   _ = await("ann", "wipe a1\n", "bob ran out of time.")
-  _ = ask("ann", "wipe b1")
-  expect ask("ann", "who") == "In room main: ann, bob (away).\n"
+  expect send("ann", "wipe b1\n").contains("ann uncovered B1.")
+  expect send("ann", "who\n") == "In room main: ann, bob (away).\n"
   expect await("bob", "", "uncovered B1.").text.ends_with("You have 8 faces left.\n{away_line}")
   truth
 }
 
 test "a wipe in time brings a player back" with scenarios {
-  with_turn_time(2s, () => {
+  with_server(turn_time: 2s, () => {
     truth = miss_a_turn()
-    expect not ask("bob", "wipe g10").contains("away")
-    expect ask("bob", "who") == "In room main: ann, bob.\n"
-    expect ask("ann", "name {truth.title}\nstart").contains("Round 2. The order is bob, ann. ")
+    screen = send("bob", "wipe g10\n")
+    expect screen.contains("bob uncovered G10.") and not screen.contains("away")
+    expect send("bob", "who\n") == "In room main: ann, bob.\n"
+    expect send("ann", "name {truth.title}\nstart\n").contains("Round 2. The order is bob, ann. ")
   })
 }
 
 test "coming back doesn't make up for a missed turn" with scenarios {
-  with_turn_time(2s, () => {
+  with_server(turn_time: 2s, () => {
     _ = miss_a_turn()
-    expect ask("bob", "back") == "bob is back.\n"
+    expect send("bob", "back\n") == "bob is back.\n"
     expect await("bob", "", "\n").text
       == "bob ran out of time again, and is out.\n"
         + "Waiting for ann to wipe. You're out of this round.\n{away_line}"
-    expect ask("bob", "who") == "In room main: ann, bob (away).\n"
+    expect send("bob", "who\n") == "In room main: ann, bob (away).\n"
   })
 }
 
@@ -1014,7 +1011,7 @@ test "those who wait out a long round keep their seats, and then have 30 minutes
     seat(["ann", "bob"])
     truth = true_face(start(["ann", "bob"]))
     _ = send("bob", "name {truth.title}\n")
-    _ = receive("ann")
+    skip_unread(["ann"])
     lists = start(["ann", "bob"])
     _ = send("bob", "name {wrong_face(lists, 1).title}\n")
     seat(["cy"])
@@ -1070,7 +1067,7 @@ data Sitter {
   is_cut_off: Bool = false,
 }
 
-// When the ticket says that they're cut off, if their room's last round ended at `round_ended`.
+// When NOTES.md says that they're cut off, if their room's last round ended at `round_ended`.
 fn Sitter.deadline(self, round_ended: Int) -> Int {
   if @is_still_in { return Int.max_value() }
   if @is_away { return @typed_at + 30m.ms() }
@@ -1120,7 +1117,7 @@ type Sitting = List<(Player, Keystrokes, Minutes)> where it.size <= 6
 test "whatever people type, each is cut off for silence just when their own limit is up" (
   sitting: Sitting,
 ) with scenarios {
-  with_turn_time(20m, () => {
+  with_server(turn_time: 20m, () => {
     var sitters = List<Sitter>()
     for name in ["ann", "bob", "cy"] {
       sitters.push(Sitter { name, typed_at: 0, read_at: 0 })
