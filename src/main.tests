@@ -1,67 +1,18 @@
 // These tests run the real main on a simulated network and clock.
 import tasks
 import server/scenarios { checkpoint, close, send_sigterm, wait, write_bytes }
+import ./scenes/client {
+  await, away_line, caveat, receive, score_of, seat, send, skip_unread, start,
+}
+import ./scenes/drawings {
+  Drawing, Spot, drawings, faces, first_difference, spot_name, true_face, wall_on, wrong_face,
+}
 
 // Without a `turn_time`, the server uses its own default.
-fn with_server(turn_time: Duration? = none, scene: fn()) {
+pub fn with_server(turn_time: Duration? = none, scene: fn()) {
   var settings: List<Text> = ["--listen", "127.0.0.1:8090"]
   if turn_time is some(time) { settings.extend(["--turn-time", "{time}"]) }
   scenarios.run(main, settings: settings, scene)
-}
-
-// Types `text` on the named connection, which stays open. Returns anything unread and the reply,
-// which takes a tenth of a second, or returns "" if nothing arrives for a whole second.
-fn send(connection: Str, text: Str) -> Text {
-  write_bytes(connection, text, 1s).bytes().utf8_lossy()
-}
-
-// Reads without typing, so it doesn't break a player's silence.
-fn receive(connection: Str) -> Text { send(connection, "") }
-
-fn skip_unread(connections: [Str]) {
-  for connection in connections { _ = receive(connection) }
-}
-
-// Seats each player in the main room, on a connection of the same name with nothing left unread.
-fn seat(players: [Str]) {
-  for player in players {
-    expect send(player, "join {player}\n").contains("Welcome, {player}.")
-  }
-
-  skip_unread(players)
-}
-
-// A titled picture, as a player reads it off the screen: ten rows of 21 characters.
-data Drawing { title: Text, rows: List<Text> }
-
-fn drawings(screen: Str) -> List<Drawing> {
-  lines = screen.lines().map(line => line.pad_end(80).char_list())
-  var found = List<Drawing>()
-  for at, line in lines {
-    for left in [3, 30, 57] {
-      if cut(line, left) != " A  B  C  D  E  F  G " { continue }
-      rows = lines[at + 1..at + 11].map(row => cut(row, left))
-      found.push(Drawing { title: cut(lines[at - 1], left).trim(), rows })
-    }
-  }
-
-  found
-}
-
-fn cut(line: [Char], left: Int) -> Text { line[left..left + 21].map(c => "{c}").join("") }
-
-fn faces(screen: Str) -> List<Drawing> { drawings(screen).filter(it => it.title != "THE WALL") }
-
-// Starts a round for two or more, and returns each one's shortlist.
-fn start(players: [Str]) -> List<List<Drawing>> {
-  [faces(send(players[0], "start\n"))] + players[1..].map(player => faces(receive(player)))
-}
-
-// Players who compare their lists can tell.
-fn true_face(shortlists: [List<Drawing>]) -> Drawing {
-  shared = shortlists[0].filter(face => shortlists[1].has(face))
-  expect shared.size == 1
-  shared[0]
 }
 
 test "players in a room see each other come and go, and other rooms don't" with scenarios {
@@ -157,18 +108,6 @@ test "players who start at once get one round" with scenarios {
   })
 }
 
-fn Drawing.tile(self, spot: Int) -> Text {
-  @rows[spot / 7].char_list()[spot % 7 * 3..][..3].map(c => "{c}").join("")
-}
-
-fn spot_name(spot: Int) -> Text { "{"ABCDEFG"[spot % 7..][..1]}{spot / 7 + 1}" }
-
-// The first spot in reading order where the faces differ.
-fn first_difference(list: [Drawing]) -> Int {
-  List.filled_by(70, i => i).find_where(i => list.any(face => face.tile(i) != list[0].tile(i)))
-    else panic("two faces look the same")
-}
-
 fn review_line(player: Str, before: Int, after: Int) -> Text {
   bar = "o".repeat(after).pad_end(before, 'x').pad_end(8, '.')
   amount = if before == after { "no help" } else { "{before - after} crossed off" }
@@ -243,15 +182,6 @@ test "a refused move is private, and a long wipe clogs" with scenarios {
   })
 }
 
-// The layers of grout on a tile of the wall, as a player reads them.
-fn Drawing.depth(self, spot: Int) -> Int {
-  ["░1░", "▒2▒", "▓3▓", "█4█"].find(@tile(spot)).map(at => at + 1) else 0
-}
-
-fn wall_on(screen: Str) -> Drawing {
-  drawings(screen).last_where(it => it.title == "THE WALL") else panic("no wall was drawn")
-}
-
 test "the wall, the news and the review agree on what each long wipe uncovered and smeared"
     with scenarios {
   with_server(() => {
@@ -303,7 +233,6 @@ test "a wrong name is kept from rivals, and the face is revealed when all are ou
 type Person = ann | bob | cy | watcher
 type Player = Int where 0 <= it < 3
 type Pick = Int where 0 <= it < 8
-type Spot = Int where 0 <= it < 70
 type Move = wipe(Spot) | name(list: Player, Pick)
 type Moves = List<(Person, Move)> where it.size <= 8
 
@@ -671,18 +600,6 @@ test "a room closes with its last person, bots and all" with scenarios {
   })
 }
 
-// Something that a player read, and when, in milliseconds. A read ends a little after the text
-// arrives, so src/room.tests has the exact times.
-data Heard { text: Text, at: Int }
-
-// For what the clock or a bot will bring: types `text`, and reads on until `wanted` has arrived.
-fn await(connection: Str, text: Str, wanted: Str, timeout: Duration = 1m) -> Heard {
-  reply = scenarios.write_bytes_until(connection, text, timeout, it => it.bytes().contains(wanted))
-  heard = Heard { text: reply.bytes().utf8_lossy(), at: checkpoint().at }
-  expect heard.text.contains(wanted)
-  heard
-}
-
 test "an easy bot wipes where its faces first differ, three seconds into its turn" with scenarios {
   with_server(() => {
     seat(["ann", "bob"])  // bob is only there to tell which face is true.
@@ -799,16 +716,6 @@ test "of eight who each join and seat bots at once, six people get a seat" with 
   })
 }
 
-const caveat = "This round's faces may not be counted until it's over."
-
-// The lines below the heading. Each row is given as its name and five numbers.
-fn score_of(connection: Str) -> List<Text> {
-  skip_unread([connection])
-  lines = send(connection, "score\n").lines().map(line => line.words().list().join(" "))
-  expect lines[0] == "Player rounds wins wipes for themselves for rivals"
-  lines[1..]
-}
-
 test "the score starts at zero in the order of the roll call, and only its asker hears"
     with scenarios {
   with_server(() => {
@@ -898,12 +805,6 @@ test "a name that arrives just after the next deal is refused" with scenarios {
       lists = [faces(dealt).last_items(8), faces(screen)]
     }
   })
-}
-
-const away_line = "You're away. Type back to be dealt in.\n"
-
-fn wrong_face(shortlists: [List<Drawing>], seat: Int) -> Drawing {
-  shortlists[seat].filter(face => face != true_face(shortlists))[0]
 }
 
 test "someone who has walked away sits out the next round" with scenarios {
