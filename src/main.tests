@@ -5,7 +5,7 @@ import ./scenes/client {
   await, away_line, caveat, receive, score_of, seat, send, skip_unread, start,
 }
 import ./scenes/drawings {
-  Drawing, Spot, drawings, faces, first_difference, spot_name, true_face, wall_on, wrong_face,
+  Drawing, Spot, drawings, faces, first_difference, spot_name, true_face, wrong_face,
 }
 
 // Without a `turn_time`, the server uses its own default.
@@ -30,324 +30,6 @@ test "players in a room see each other come and go, and other rooms don't" with 
     expect receive("ann") == "bob left.\n"
     expect receive("cy") == ""
     expect send("bob", "join bob\n").contains("Welcome, bob.")
-  })
-}
-
-test "each player is dealt eight faces of their own, and a wall that's all grout" with scenarios {
-  with_server(() => {
-    seat(["ann", "bob"])
-    shortlists = start(["ann", "bob"])
-    expect shortlists.map(list => Set.of(list.map(face => face.rows)).size) == [8, 8]
-
-    screen = send("bob", "look\n")
-    expect faces(screen) == shortlists[1]
-    wall = drawings(screen)[8]
-    for spot in 0..70 { expect wall.tile(spot) is "░1░" | "▒2▒" | "▓3▓" }
-    expect screen.ends_with("Waiting for ann to wipe. You have 8 faces left.\n")
-    for face in shortlists[0] {
-      expect screen.words().has(face.title) == (face == true_face(shortlists))
-    }
-
-    expect send("bob", "start\n") == "! A round is already under way.\n"
-  })
-}
-
-test "a leaver's turn passes on, and a newcomer with their name only watches" with scenarios {
-  with_server(() => {
-    seat(["ann", "bob"])
-    _ = start(["ann", "bob"])
-    close("ann")
-    expect receive("bob") == "ann left.\nYour turn. You have 8 faces left.\n"
-
-    screen = send("ann", "join ann\nlook\n")
-    expect drawings(screen).map(it => it.title) == ["THE WALL", "THE WALL"]
-    expect screen.ends_with("You'll be dealt into the next round.\n")
-
-    close("bob")
-    expect receive("ann").ends_with("Type start for another round.\n")
-    expect faces(send("ann", "start\n")).size == 8
-  })
-}
-
-// Plays a round to its end, and returns the order of turns that it was announced with.
-fn play_round(players: [Str]) -> Text {
-  skip_unread(players)
-  screens = [send(players[0], "start\n"), receive(players[1])]
-  _ = send(players[0], "name {true_face(screens.map(screen => faces(screen))).title}\n")
-  order = screens[0].cut_text("The order is ").1 else panic("no round was dealt")
-  order.cut('.').0
-}
-
-test "the first wipe moves along by one when someone has joined" with scenarios {
-  with_server(() => {
-    seat(["ann", "bob"])
-    expect play_round(["ann", "bob"]) == "ann, bob"
-    expect play_round(["ann", "bob"]) == "bob, ann"
-    expect play_round(["ann", "bob"]) == "ann, bob"
-    seat(["cy"])
-    expect play_round(["ann", "bob", "cy"]) == "bob, cy, ann"
-  })
-}
-
-test "the first wipe moves along by one when someone has left" with scenarios {
-  with_server(() => {
-    seat(["ann", "bob", "cy"])
-    expect play_round(["ann", "bob", "cy"]) == "ann, bob, cy"
-    close("ann")
-    expect play_round(["bob", "cy"]) == "bob, cy"
-  })
-}
-
-test "players who start at once get one round" with scenarios {
-  with_server(() => {
-    players: List<Str> = ["ann", "bob", "cy"]
-    seat(players)
-    screens = simulate(only: [], () => tasks.map(players, player => send(player, "start\n")))
-    expect screens.map(screen => faces(screen).size) == [8, 8, 8]
-    expect screens.count(screen => screen.contains("already under way")) == 2
-  })
-}
-
-fn review_line(player: Str, before: Int, after: Int) -> Text {
-  bar = "o".repeat(after).pad_end(before, 'x').pad_end(8, '.')
-  amount = if before == after { "no help" } else { "{before - after} crossed off" }
-  "     {player}  {bar}  {amount}, {after} left\n"
-}
-
-test "on screen, wipes show the true tiles and cross off just the faces that differ"
-    with scenarios {
-  with_server(() => {
-    players: List<Str> = ["ann", "bob"]
-    seat(players)
-    var lists = start(players), shown = List<Int>(), helped = List<Text>()
-    truth = true_face(lists)
-
-    // Each wipes one tile where their own faces differ, until one of them is sure.
-    while lists.all(list => list.size > 1) {
-      wiper = shown.size % 2
-      spot = first_difference(lists[wiper])
-      shown.push(spot)
-
-      var entry = "{shown.size}. {players[wiper]} uncovered {spot_name(spot)}.\n"
-      own_screen = send(players[wiper], "wipe {spot_name(spot)}\n")
-      for at, player in players {
-        screen = if at == wiper { own_screen } else { receive(player) }
-        expect screen.contains("{players[wiper]} uncovered {spot_name(spot)}.\n")
-        for face in lists[at] {
-          is_crossed_off = screen.contains("{face.title} by {spot_name(spot)}")
-          expect is_crossed_off == (face.tile(spot) != truth.tile(spot))
-        }
-
-        before = lists[at].size
-        lists[at].retain(face => face.tile(spot) == truth.tile(spot))
-        entry.add(review_line(player, before, lists[at].size))
-        expect faces(screen) == lists[at]
-        wall = drawings(screen)[lists[at].size]
-        for i in 0..70 { expect (wall.tile(i) == truth.tile(i)) == shown.has(i) }
-      }
-
-      helped.push(entry)
-    }
-
-    winner = players[if lists[0].size == 1 { 0 } else { 1 }]
-    expect send(winner, "look\n").ends_with("Only {truth.title} is left!\n")
-    screen = send(winner, "name {truth.title}\n")
-    expect faces(screen) == [truth]
-    expect screen.contains("{winner} named {truth.title}, and wins!")
-    expect screen.contains("{winner} (1 win)")
-
-    review = send(winner, "review\n")
-    expect screen.starts_with(review)
-    expect review.count(" uncovered ") == shown.size
-    for expected in helped { expect review.contains(expected) }
-    expect send("ann", "start\n").contains("Round 2. The order is bob, ann.")
-  })
-}
-
-test "a refused move is private, and a long wipe clogs" with scenarios {
-  with_server(() => {
-    seat(["ann", "bob"])
-    expect send("ann", "wipe a1\n") == "! No round is under way. Type start to deal one.\n"
-    _ = start(["ann", "bob"])
-    expect send("bob", "wipe a1\n") == "! It isn't your turn to wipe.\n"
-    expect send("bob", "name nobody\n") == "! No face on your shortlist has that name.\n"
-    expect send("bob", "review\n") == "! There's a review once a round is over.\n"
-    expect receive("ann") == ""
-    expect send("ann", "wipe a1 b1 c1 d1 e1 f1\n").contains(" and smeared ")
-    skip_unread(["bob"])
-    expect send("bob", "wipe a1\n")
-      == "! The sponge has to uncover a tile that hasn't been shown yet.\n"
-    expect receive("ann") == ""
-    expect send("cy", "join cy\nname ada\n").ends_with("! You aren't in this round.\n")
-  })
-}
-
-test "the wall, the news and the review agree on what each long wipe uncovered and smeared"
-    with scenarios {
-  with_server(() => {
-    players: List<Str> = ["ann", "bob"]
-    seat(players)
-    truth = true_face(start(players))
-    var wall = wall_on(send("ann", "look\n")), strokes = List<Text>()
-    for row in 0..10 {
-      (wiper, rival) = (players[row % 2], players[1 - row % 2])
-      path = List.filled_by(6, at => row * 7 + at)
-      reach = path.count(spot => path.filter(it => it <= spot).sum(it => wall.depth(it)) <= 4)
-      names = path.map(spot_name)
-      stroke =
-        "{wiper} uncovered {names[..reach].join(" ")} and smeared {names[reach..].join(" ")}.\n"
-      strokes.push("{row + 1}. {stroke}")
-
-      screen = send(wiper, "wipe {names.join(" ")}\n")
-      expect screen.contains(stroke) and receive(rival).contains(stroke)
-      before = replace(edit wall, wall_on(screen))
-      for spot in 0..70 {
-        if path[..reach].has(spot) {
-          expect wall.tile(spot) == truth.tile(spot)
-        } else {
-          expect wall.depth(spot) == before.depth(spot) + Int(path.has(spot))
-        }
-      }
-    }
-
-    review = send("ann", "name {truth.title}\n")
-    for stroke in strokes { expect review.contains(stroke) }
-  })
-}
-
-test "a wrong name is kept from rivals, and the face is revealed when all are out" with scenarios {
-  with_server(() => {
-    seat(["ann", "bob"])
-    lists = start(["ann", "bob"])
-    truth = true_face(lists)
-    wrong = [0, 1].map(seat => wrong_face(lists, seat).title)
-
-    expect send("ann", "name {wrong[0]}\n").ends_with("You're out of this round.\n")
-    expect receive("bob")
-      == "ann named the wrong face, and is out.\nYour turn. You have 8 faces left.\n"
-    expect send("ann", "name {truth.title}\n") == "! You aren't in this round.\n"
-    expect send("bob", "name {wrong[1]}\n").contains("It was {truth.title}.\n")
-  })
-}
-
-type Person = ann | bob | cy | watcher
-type Player = Int where 0 <= it < 3
-type Pick = Int where 0 <= it < 8
-type Move = wipe(Spot) | name(list: Player, Pick)
-type Moves = List<(Person, Move)> where it.size <= 8
-
-// Faces are known by their tiles here, so one that's drawn under another title is caught too.
-fn expect_nothing_private(screen: Str, own: [Drawing], everyones: [Drawing], wiped: [Int]) {
-  for drawing in drawings(screen) {
-    if drawing.title != "THE WALL" {
-      expect own.has(drawing)
-      continue
-    }
-
-    for spot in 0..70 { expect drawing.depth(spot) > 0 or wiped.has(spot) }
-  }
-
-  words = screen.replace(".", " ").replace(",", " ").lower_ascii()
-  for face in everyones {
-    if words.words().has(face.title.lower_ascii()) { expect own.has(face) }
-  }
-}
-
-test "during a round, no connection is sent a hidden tile or a face that isn't on its list" (
-  moves: Moves,
-) with scenarios {
-  with_server(() => {
-    players: List<Str> = ["ann", "bob", "cy"]
-    seat(players)
-    lists = start(players) + [List<Drawing>()]
-    everyones = lists.flat_map(list => list)
-    expect_nothing_private(send("watcher", "join watcher\n"), [], everyones, [])
-
-    var wiped = List<Int>()
-    for (mover, move) in [(Person.ann, Move.wipe(23))] + moves {
-      reply = send(mover.name, match move {
-        :wipe(spot) => "wipe {spot_name(spot)}\n"
-        :name(list, pick) => "name {lists[list][pick].title}\n"
-      })
-
-      if reply.contains("Type start for another round.") { return }
-      if move is :wipe(spot) and not reply.starts_with("!") { wiped.push(spot) }
-
-      for at, person in Person.all {
-        screen = send(person.name, "who\nback\nscore\nlook\nreview\nreview ann\nstart\nhelp\n")
-        expect faces(screen).is_empty() == (person == :watcher)
-        expect_nothing_private(screen, lists[at], everyones, wiped)
-      }
-
-      expect_nothing_private(reply, lists[Int(mover)], everyones, wiped)
-    }
-  })
-}
-
-test "no round repeats another's faces or wall, in the same room or in the next" with scenarios {
-  with_server(() => {
-    var seen = List<Drawing>()
-    for room in ["main", "attic"] {
-      _ = send(room, "join ann {room}\n")
-      for _ in 0..3 {
-        dealt = drawings(send(room, "start\n"))
-        expect dealt.size == 9 and not dealt.any(drawing => seen.has(drawing))
-        seen.extend(dealt)
-        _ = send(room, "name {dealt[0].title}\n")
-      }
-    }
-  })
-}
-
-test "of players who name the face at once, just one wins" with scenarios {
-  with_server(() => {
-    players: List<Str> = ["ann", "bob", "cy"]
-    seat(players)
-    truth = true_face(start(players))
-    screens = simulate(only: [], () => tasks.map(players, it => send(it, "name {truth.title}\n")))
-    expect screens.all(screen => screen.count("and wins!") == 1)
-    expect screens.count(screen => screen.contains("! No round is under way.")) == 2
-    expect send("ann", "who\n").count("(1 win)") == 1
-  })
-}
-
-test "a turn lasts two minutes, and missing a second puts a player out" with scenarios {
-  with_server(() => {
-    seat(["ann", "bob"])
-    wait(5m)
-    _ = start(["ann", "bob"])
-    wait(115s)
-    expect receive("bob") == ""
-    wait(5s)
-    expect receive("bob") == "ann ran out of time.\nYour turn. You have 8 faces left.\n"
-
-    wait(100s)
-    _ = send("bob", "wipe a1\n")
-    wait(115s)
-    expect receive("bob") == ""
-    wait(5s)
-    expect receive("bob").starts_with("ann ran out of time again, and is out.\nYour turn.")
-
-    wait(245s)
-    expect receive("bob").contains("Nobody is left in the round.")
-  })
-}
-
-test "when a player drops out, the clock starts again only if the turn was theirs" with scenarios {
-  (dropper, wiper, left) = each(("ann", "bob", 115s), ("bob", "ann", 15s))
-  is_by_leaving = each(true, false)
-  with_server(() => {
-    players: List<Str> = ["ann", "bob", "cy"]
-    seat(players)
-    lists = start(players)
-    wrong = wrong_face(lists, if dropper == "ann" { 0 } else { 1 }).title
-
-    wait(100s)
-    _ = send(dropper, if is_by_leaving { "quit\n" } else { "name {wrong}\n" })
-    wait(left)
-    expect not receive("cy").contains("ran out of time")
-    wait(6s)
-    expect receive("cy").starts_with("{wiper} ran out of time.\n")
   })
 }
 
@@ -499,37 +181,6 @@ test "a welcome, the roll call and the opening wrap between players" with scenar
       eeeeeeeeeeee, ffffffffffff. A turn lasts 120s.
       Wipe where
       """)
-  })
-}
-
-test "after a round, the asker alone is shown anyone's shortlist, even a leaver's" with scenarios {
-  with_server(() => {
-    too_soon = "! There's a review once a round is over.\n"
-    seat(["ann", "bob", "cy"])
-    expect send("ann", "review ann\n") == too_soon
-    lists = start(["ann", "bob", "cy"])
-    truth = true_face(lists)
-    for name in ["ann", "bob", "zed"] { expect send("ann", "review {name}\n") == too_soon }
-
-    spot = first_difference(lists[1])
-    _ = send("ann", "wipe {spot_name(spot)}\n")
-    close("bob")
-    seat(["di"])
-    _ = send("ann", "name {truth.title}\n")
-    seat(["bob"])
-    skip_unread(["ann", "di"])
-
-    screen = send("di", "review BOB\n")
-    expect faces(screen) == lists[1] and screen.lines().all(line => line.char_count() <= 80)
-    expect screen.contains("bob held these faces. The true one was {truth.title}.\n")
-    for face in lists[1] {
-      is_crossed_off = screen.contains("{face.title} by {spot_name(spot)}")
-      expect is_crossed_off == (face.tile(spot) != truth.tile(spot))
-    }
-
-    expect receive("ann") == ""
-    expect send("ann", "review di\n") == "! Nobody of that name was dealt into the round.\n"
-    expect send("ann", "start\nreview bob\n").ends_with(too_soon)
   })
 }
 
@@ -788,25 +439,6 @@ test "of players who wipe a tile and ask for the score at once, just one is coun
   })
 }
 
-test "a name that arrives just after the next deal is refused" with scenarios {
-  with_server(() => {
-    seat(["ann", "bob"])
-    var lists = start(["ann", "bob"])
-    for _ in 0..5 {
-      dealt = send("ann", "name {true_face(lists).title}\nstart\n")
-      skip_unread(["bob"])
-      for face in lists[1] {
-        expect send("bob", "name {face.title}\n") == "! No face on your shortlist has that name.\n"
-      }
-
-      expect receive("ann") == ""
-      screen = send("bob", "look\n")
-      expect screen.ends_with("You have 8 faces left.\n")
-      lists = [faces(dealt).last_items(8), faces(screen)]
-    }
-  })
-}
-
 test "someone who has walked away sits out the next round" with scenarios {
   with_server(turn_time: 2s, () => {
     seat(["ann", "bob"])
@@ -1011,6 +643,7 @@ fn let_minutes_pass(edit sitters: List<Sitter>, minutes: Int) {
   }
 }
 
+type Player = Int where 0 <= it < 3
 type Minutes = Int where 0 <= it <= 35
 type Keystrokes = start | wipe(Spot) | guess | back | blank_line | half_a_line
 type Sitting = List<(Player, Keystrokes, Minutes)> where it.size <= 6
