@@ -1,8 +1,8 @@
 // Being away after a missed turn, and coming back.
-import server/scenarios
+import server/scenarios { close }
 import ../main { with_server }
 import ./client { await, away_line, receive, score_of, seat, send, skip_unread, start }
-import ./drawings { Drawing, drawings, faces, true_face, wrong_face }
+import ./drawings { Drawing, drawings, faces, spot_name, true_face, wrong_face }
 
 test "someone who has walked away sits out the next round" with scenarios {
   with_server(turn_time: 2s, () => {
@@ -99,5 +99,53 @@ test "coming back doesn't make up for a missed turn" with scenarios {
       == "bob ran out of time again, and is out.\n"
         + "Waiting for ann to wipe. You're out of this round.\n{away_line}"
     expect send("bob", "who\n") == "In room main: ann, bob (away).\n"
+  })
+}
+
+test "a wrong name brings a player back, but one that's refused doesn't" with scenarios {
+  with_server(turn_time: 2s, () => {
+    seat(["ann", "bob"])
+    lists = start(["ann", "bob"])
+    truth = true_face(lists)
+    spot = List
+        .filled_by(70, i => i)
+        .find_where(i => 1 < lists[1].count(face => face.tile(i) == truth.tile(i)) < 8)
+      else panic("no tile crosses off just some of bob's wrong faces")
+    gone = lists[1].filter(face => face.tile(spot) != truth.tile(spot))
+    left = [lists[0], lists[1].filter(face => not gone.has(face))]
+
+    _ = send("ann", "wipe {spot_name(spot)}\n")
+    _ = await("bob", "", "bob ran out of time.")
+    expect send("bob", "name {gone[0].title}\n") == "! That face is already crossed off.\n"
+    expect send("bob", "who\n") == "In room main: ann, bob (away).\n"
+    expect send("bob", "name {wrong_face(left, 1).title}\n")
+      == "bob named the wrong face, and is out.\n"
+        + "Waiting for ann to wipe. You're out of this round.\n"
+    expect send("bob", "who\n") == "In room main: ann, bob.\n"
+    expect send("ann", "name {truth.title}\nstart\n").contains("Round 2. The order is bob, ann. ")
+  })
+}
+
+test "someone who is away keeps their seat in a full room, and starts afresh if they rejoin"
+    with scenarios {
+  with_server(turn_time: 2s, () => {
+    players: List<Str> = ["ann", "bob", "cy", "di", "ed"]
+    seat(players)
+    truth = true_face(start(players))
+    _ = await("bob", "", "ann ran out of time.")
+    _ = send("bob", "name {truth.title}\n")
+    _ = send("ann", "bot easy\n")
+    expect send("ann", "who\n")
+      == "In room main: ann (away), bob (1 win), cy, di, ed, bot1 (easy).\n"
+
+    seat(["flo"])
+    expect receive("ann") == "bot1 left.\nflo joined.\n"
+    expect send("gus", "join gus\n")
+      .ends_with("\n! That room is full. Open another, with join NAME ROOM.\n")
+
+    expect send("ann", "quit\n") == "Bye.\n"
+    close("ann")
+    expect send("ann", "join ann\n")
+      .contains("\nWelcome, ann. In room main: bob (1 win), cy, di, ed, flo, ann.\n")
   })
 }

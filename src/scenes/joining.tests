@@ -1,8 +1,10 @@
 // Taking a seat in a room, and the roll call.
 import tasks
-import server/scenarios { close }
+import server/scenarios { close, write_bytes }
+import ../command
 import ../main { with_server }
-import ./client { receive, seat, send }
+import ./client { receive, seat, send, skip_unread, start }
+import ./drawings { drawings, faces, true_face, wall_on }
 
 test "players in a room see each other come and go, and other rooms don't" with scenarios {
   with_server(() => {
@@ -49,5 +51,49 @@ test "a welcome, the roll call and the opening wrap between players" with scenar
       eeeeeeeeeeee, ffffffffffff. A turn lasts 120s.
       Wipe where
       """)
+  })
+}
+
+test "before joining, someone can only read the rules, join or quit" with scenarios {
+  with_server(() => {
+    skip_unread(["ann"])
+    expect send("ann", "help\n") == command.help
+    expect send("ann", "\n") == ""
+    for line in ["back\n", "look\n"] {
+      expect send("ann", line) == "! Take a seat first, with join NAME.\n"
+    }
+
+    for line in ["join\n", "join a b c\n"] {
+      expect send("ann", line) == "! Type join NAME, or join NAME ROOM.\n"
+    }
+
+    expect send("ann", "join ann-b\n") == "! A name is 1 to 12 letters or digits.\n"
+    reply = write_bytes("ann", "quit\n", 1s)
+    expect reply.is_closed() and reply.bytes().utf8_lossy() == "Bye.\n"
+  })
+}
+
+test "there's nothing to look at before the first round" with scenarios {
+  with_server(() => {
+    seat(["ann"])
+    expect send("ann", "look\n") == "Type start when everyone is here.\n"
+  })
+}
+
+test "someone who joins after a round sees how it ended, and can review it" with scenarios {
+  with_server(() => {
+    seat(["ann", "bob"])
+    lists = start(["ann", "bob"])
+    truth = true_face(lists)
+    _ = send("ann", "name {truth.title}\n")
+
+    skip_unread(["cy"])
+    (greeting, some(screen)) = send("cy", "join cy\n").cut('\n') else panic("a line was sent")
+    expect greeting == "Welcome, cy. In room main: ann (1 win), bob, cy."
+    expect faces(screen) == [truth] and drawings(screen)[1..] == [wall_on(screen)]
+    expect screen.ends_with("\nType start for another round.\n")
+    expect send("cy", "look\n") == screen
+    expect send("cy", "review\n") == "\nREVIEW\nNobody wiped.\n"
+    expect faces(send("cy", "review bob\n")) == lists[1]
   })
 }

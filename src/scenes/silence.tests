@@ -2,7 +2,7 @@
 import server/scenarios { checkpoint, wait, write_bytes }
 import ../main { with_server }
 import ./client { await, away_line, receive, seat, send, skip_unread, start }
-import ./drawings { Spot, faces, spot_name, true_face, wrong_face }
+import ./drawings { Spot, faces, first_difference, spot_name, true_face, wrong_face }
 
 const silence_notice = "You've been silent for too long. Bye.\n"
 
@@ -135,6 +135,35 @@ test "someone who is away is cut off 30 minutes after they last typed, even duri
     cut_off = await("bob", "", silence_notice)
     expect 0 <= cut_off.at - joined - 30m.ms() <= 1000
     expect send("ann", "start\n") == "bob left.\n! A round is already under way.\n"
+  })
+}
+
+test "someone who is away doesn't keep the 30 minutes that an earlier round gave them"
+    with scenarios {
+  with_server(() => {
+    seat(["ann"])
+    var left = faces(send("ann", "start\n"))
+    seat(["bob"])
+
+    // She wipes where her faces differ until one is left, and then any new tile.
+    var wiped = List<Int>()
+    while wiped.size < 17 {
+      wait(110s)
+      spare = List.filled_by(70, i => i).filter(i => not wiped.has(i))
+      spot = if left.size > 1 { first_difference(left) } else { spare[0] }
+      left = faces(send("ann", "wipe {spot_name(spot)}\n"))
+      wiped.push(spot)
+    }
+
+    expect send("ann", "name {left[0].title}\n").contains("and wins!")
+    skip_unread(["bob"])
+    truth = true_face(start(["ann", "bob"]))
+    _ = await("ann", "", "bob ran out of time.", timeout: 3m)
+    expect not receive("bob").contains(silence_notice)
+
+    _ = send("ann", "name {truth.title}\n")
+    screen = receive("bob")
+    expect screen.starts_with("\nREVIEW\n") and screen.ends_with(away_line + silence_notice)
   })
 }
 
