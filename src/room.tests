@@ -56,23 +56,30 @@ test "whatever people do, during a round nobody hears of a face that isn't on th
 }
 
 const ann = ClientId(0)
+const bob = ClientId(1)
 
-// ann and then the bots, whose ids count from 1, in a round that began at `began`.
-fn dealt_with_bots(skills: [Skill], began: MonotonicTime, seed: u64 = 1) -> Room {
+// The people and then the bots, whose ids count from 0.
+fn room_of(people: [Name], bots: [Skill] = []) -> Room {
   var room = Room("main", 1s)
-  _ = room.join(ann, "ann", began)
-  for at, skill in skills { _ = room.seat_bot(ann, ClientId(at + 1), skill) }
-  _ = room.act(ann, :start, began, seed)
+  for at, name in people { _ = room.join(ClientId(at), name, Clock.monotonic()) }
+  for at, skill in bots { _ = room.seat_bot(ann, ClientId(people.size + at), skill) }
+  room
+}
+
+// The same room, once ann has started a round at `now`.
+fn Room.started(self, now: MonotonicTime, seed: u64 = 1) -> Room {
+  var room = copy self
+  _ = room.act(ann, :start, now, seed)
   room
 }
 
 test "a bot's wipe falls due three seconds after its turn begins, however that happens" {
   began = Clock.monotonic()
-  var room = dealt_with_bots([each(Skill.all)], began)
+  var room = room_of(["ann"], bots: [each(Skill.all)]).started(began)
   expect room.due_move(began + 1h) is none
 
   passed = began + 10s
-  wrong = room.game().view(0).remaining.filter(face => not room.game().view(1).remaining.has(face))
+  wrong = room.faces_left(0).filter(face => not room.faces_left(1).has(face))
   _ = match each("wipe", "wrong name", "leave", "time") {
     "wipe" => room.act(ann, :wipe(Path([0])), passed, 0)
     "wrong name" => room.act(ann, :name_face(wrong[0].name), passed, 0)
@@ -104,7 +111,7 @@ fn Room.due_naming(self, now: MonotonicTime) -> Int? {
 test "a bot waits at a bare wall, and nothing restarts its wait to name the face" {
   (skill, delay) = each((Skill.easy, 20s), (Skill.sharp, 5s))
   sure_at = Clock.monotonic() + 1m
-  var room = dealt_with_bots([skill], sure_at - 1m)
+  var room = room_of(["ann"], bots: [skill]).started(sure_at - 1m)
   room.wipe_until(sure_at, game => game.view(1).remaining.size == 1)
   room.wipe_until(sure_at + 1s, game => game.wall.is_all_shown())
   _ = room.end_overdue_turn(sure_at + 2s)
@@ -112,20 +119,20 @@ test "a bot waits at a bare wall, and nothing restarts its wait to name the face
   _ = room.leave(ann, sure_at + 3s)
 
   expect room.game().phase == :turn(1) and room.due_move(sure_at + delay - 1us) is none
-  last_face = room.game().view(1).remaining[0]
+  last_face = room.faces_left(1)[0]
   expect room.due_move(sure_at + delay)
     == BotMove { bot: ClientId(1), action: :name_face(last_face.name) }
 }
 
 test "of bots that are sure together, the sharper names first, and then the earlier seat" {
   now = Clock.monotonic()
-  var room = dealt_with_bots([:easy, :sharp, :sharp], now)
+  var room = room_of(["ann"], bots: [:easy, :sharp, :sharp]).started(now)
   room.wipe_until(now, game => game.wall.is_all_shown())
   expect room.due_naming(now + 1m) == 2
 
   // After three more deals, bot3 sits ahead of bot2.
   for _ in 0..3 {
-    _ = room.act(ann, :name_face(room.game().view(0).remaining[0].name), now, 0)
+    _ = room.act(ann, :name_face(room.faces_left(0)[0].name), now, 0)
     _ = room.act(ann, :start, now, 2)
     room.wipe_until(now, game => game.wall.is_all_shown())
   }
@@ -137,7 +144,7 @@ test "of bots that are sure together, the sharper names first, and then the earl
 test "a wipe and a naming go in the order that they fell due, with the naming first at a tie" {
   (turn_began, namer) = each<(Duration, Int?)>((2s - 1us, none), (2s, 2), (2s + 1us, 2))
   now = Clock.monotonic()
-  var room = dealt_with_bots([:easy, :sharp], now)
+  var room = room_of(["ann"], bots: [:easy, :sharp]).started(now)
   room.wipe_until(now, game => game.view(2).remaining.size == 1 and game.phase == :turn(0))
   _ = room.end_overdue_turn(now + turn_began)
   expect room.due_move(now + 1m) is not none and room.due_naming(now + 1m) == namer
@@ -159,7 +166,7 @@ fn Room.move_bots(edit self, now: MonotonicTime) -> Text {
 // A room in which one wipe, at time `now`, has left both ann and a sharp bot with one face.
 fn sure_together(now: MonotonicTime) -> Room {
   for seed in 0..100 {
-    var room = dealt_with_bots([:sharp], now, u64(seed))
+    var room = room_of(["ann"], bots: [:sharp]).started(now, u64(seed))
     room.wipe_until(now, game => game.is_sure(0) or game.is_sure(1))
     if room.game().is_sure(0) and room.game().is_sure(1) { return room }
   }
@@ -171,7 +178,7 @@ test "a person can name the face ahead of a bot, whose wait doesn't carry into t
   now = Clock.monotonic()
   var room = sure_together(now)
   expect not room.move_bots(now + 4s).contains("named")
-  _ = room.act(ann, :name_face(room.game().view(0).remaining[0].name), now + 4s, 0)
+  _ = room.act(ann, :name_face(room.faces_left(0)[0].name), now + 4s, 0)
   expect room.game().phase == :won(0) and room.due_move(now + 1h) is none
 
   _ = room.act(ann, :start, now + 4s, 7)
@@ -214,7 +221,7 @@ fn Timekeeper.observe(edit self, room: Room, now: MonotonicTime) {
   if @turn != turn { (@turn, @turn_began) = (turn, now) }
   for member in room.members {
     seat = member.seat else continue
-    if room.game().view(seat).remaining.size == 1 { _ = @sure.get_or_insert(member.name, now) }
+    if room.faces_left(seat).size == 1 { _ = @sure.get_or_insert(member.name, now) }
   }
 }
 
@@ -255,7 +262,7 @@ test "whoever comes and goes, bots move on time, are never refused, and finish t
   happenings: Happenings,
 ) {
   var now = Clock.monotonic()
-  var room = dealt_with_bots([skills.0, skills.1], now, seed)
+  var room = room_of(["ann"], bots: [skills.0, skills.1]).started(now, seed)
   var keeper = Timekeeper { turn_began: now }
   room.run_clock(edit keeper, now)
   _ = room.act(ann, :wipe(Path([23])), now, 0)
@@ -294,7 +301,7 @@ fn Room.ann_does(edit self, action: Action) -> Text {
 fn Room.true_face(self) -> gallery.Face {
   var bare = copy self
   bare.wipe_until(Clock.monotonic(), game => game.wall.is_all_shown())
-  bare.game().view(0).remaining[0]
+  bare.faces_left(0)[0]
 }
 
 const d1: Spot = 3
@@ -303,8 +310,8 @@ const d9: Spot = 59
 // A practice round in which Opal is on ann's list, and differs from the true face at D1 and D9.
 fn dealt_with_opal() -> Room {
   for seed in 0..1000 {
-    room = dealt_with_bots([], Clock.monotonic(), u64(seed))
-    opal = room.game().view(0).remaining.first_where(face => face.name == "Opal") else continue
+    room = room_of(["ann"]).started(Clock.monotonic(), u64(seed))
+    opal = room.faces_left(0).first_where(face => face.name == "Opal") else continue
     truth = room.true_face()
     if [d1, d9].all(spot => opal.portrait[spot] != truth.portrait[spot]) { return room }
   }
@@ -335,7 +342,7 @@ test "every tile that a board ever gives is the one that the review gives" (
   seed: u64,
   sweeps: Sweeps,
 ) {
-  var room = dealt_with_bots([], Clock.monotonic(), seed), given = Set<Text>()
+  var room = room_of(["ann"]).started(Clock.monotonic(), seed), given = Set<Text>()
   for (from, is_upward) in sweeps {
     // Up to three tiles of a column, so that the order of the path isn't always reading order.
     column = [0, 7, 14].filter_map(step => Spot.of(from + if is_upward { -step } else { step }))
@@ -346,7 +353,6 @@ test "every tile that a board ever gives is the one that the review gives" (
   expect given == Set.of(reasons_on(room.ann_does(:review_player("ann"))))
 }
 
-const bob = ClientId(1)
 const caveat = "This round's faces may not be counted until it's over.\n"
 
 // The table that `id` is shown. Each row is given as its name and five numbers.
@@ -397,12 +403,6 @@ fn Room.guess(edit self, id: ClientId, is_right: Bool) {
   seat = @members[@position(id)].seat else panic("a watcher can't guess")
   face = @faces_left(seat).filter(it => (it == truth) == is_right)[0]
   _ = @act(id, :name_face(face.name), Clock.monotonic(), 0)
-}
-
-fn room_of(names: [Name]) -> Room {
-  var room = Room("main", 2m)
-  for at, name in names { _ = room.join(ClientId(at), name, Clock.monotonic()) }
-  room
 }
 
 test "practice counts, once, and a refused wipe doesn't" {
