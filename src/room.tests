@@ -3,7 +3,123 @@ import ./grid { Spot }
 
 type Visitor = Int where 0 <= it < 8
 type Pick = Int where 0 <= it < 8
-type Step = who | score | leave | start | back | look | review | wipe(Spot) | name(Pick) | wait
+type Tenths = Int where 0 <= it <= 60
+
+// `name` picks a face from the typist's own list.
+type Typed = who | score | start | back | look | review | wipe(Spot) | name(Pick)
+
+// All that a random test can make happen in a room. Visitor 3 is called p3. Most of what visitors
+// type is refused, so `play` and `guess` are there to move the game along.
+type Step =
+  | types(Visitor, Typed)  // A visitor who isn't in the room tries to join it instead.
+  | comes_or_goes(Visitor)
+  | play(Spot)   // Whoever has the turn wipes, or between rounds someone starts one.
+  | guess(Pick)  // Whoever has the turn names a face.
+  | seat_bot(Skill)
+  | dismiss(Pick)
+  | pass(Tenths)  // Bots move as time passes, but the turn clock isn't read.
+  | miss_turn     // A turn's time passes, and the turn clock is read.
+  | miss_round    // The same, until the round is over.
+
+type Steps = List<Step> where it.size <= 60
+
+type Cause =
+  | joining(Name)
+  | leaving(Name)
+  | typing(ClientId, Action)
+  | seating_bot
+  | dismissing(Name)
+  | bot_moving(BotMove)
+  | time_passing
+  | turn_running_out
+
+// One call of the room, or one step of the clock.
+data Event { cause: Cause, now: MonotonicTime, before: Room, after: Room, sent: List<Message> }
+
+// Starts a round among this many people and these bots, and then takes the steps. Each test checks
+// the events against a model of its own.
+fn play_out(people: Int, bots: [Skill], seed: u64, steps: [Step]) -> List<Event> {
+  var evening = Evening { room: room_of([]), now: Clock.monotonic(), seed }
+  for at in 0..people { evening.take_step(:comes_or_goes(at)) }
+  for skill in bots { evening.take_step(:seat_bot(skill)) }
+  evening.take_step(:types(0, :start))
+  for step in steps { evening.take_step(step) }
+  evening.events
+}
+
+data Evening { room: Room, now: MonotonicTime, seed: u64, events: List<Event> = [] }
+
+fn Evening.take_step(edit self, step: Step) {
+  match step {
+    :types(visitor, _) | :comes_or_goes(visitor) if not @room.member_ids().has(ClientId(visitor)) =>
+      @record(:joining("p{visitor}"), (room, now) => {
+        room.join(ClientId(visitor), "p{visitor}", now) catch _ { [] }
+      })
+    :types(visitor, typed) => @type_line(ClientId(visitor), typed)
+    :comes_or_goes(visitor) =>
+      @record(:leaving("p{visitor}"), (room, now) => room.leave(ClientId(visitor), now))
+    :play(spot) => if @room.wiper() is some(wiper) {
+      @type_line(wiper, :wipe(spot))
+    } else if @room.any_person() is some(starter) {
+      @type_line(starter, :start)
+    }
+    :guess(pick) => if @room.wiper() is some(wiper) { @type_line(wiper, :name(pick)) }
+    :seat_bot(skill) => if @room.any_person() is some(asker) {
+      id = ClientId(10 + @events.size)
+      @record(:seating_bot, (room, _) => room.seat_bot(asker, id, skill))
+    }
+    :dismiss(number) => if @room.any_person() is some(asker) {
+      @record(:dismissing("bot{number}"), (room, now) => room.dismiss(asker, "bot{number}", now))
+    }
+    :pass(tenths) => {
+      @now += 100ms * tenths
+      @record(:time_passing, (_, _) => [])
+    }
+    :miss_turn => {
+      @now += @room.turn_time
+      @record(:turn_running_out, (room, now) => room.end_overdue_turn(now))
+    }
+    :miss_round => {
+      // Even 70 wipes and every person's two missed turns take under five minutes.
+      deadline = @now + 5m
+      while @room.is_in_round() and @now < deadline { @take_step(:miss_turn) }
+      expect not @room.is_in_round()
+    }
+  }
+
+  while @room.due_move(@now) is some(move) {
+    @record(:bot_moving(move), (room, now) => room.act(move.bot, move.action, now, 0))
+    expect @events[@events.size - 1].is_accepted()
+  }
+}
+
+fn Evening.type_line(edit self, id: ClientId, typed: Typed) {
+  line = match typed {
+    :wipe(spot) => "wipe {grid.spot_name(spot)}"
+    :name(pick) => "name {@room.shortlist_names(id).get(pick) else "nobody"}"
+    else => "{typed}"
+  }
+
+  :act(action) = command.parse(line.bytes) else panic("each of these is for the room")
+  seed = @seed +% u64(@room.rounds_dealt)
+  @record(:typing(id, action), (room, now) => room.act(id, action, now, seed))
+}
+
+fn Evening.record(edit self, cause: Cause, call: fn(edit Room, MonotonicTime) -> List<Message>) {
+  before = copy @room
+  sent = call(edit @room, @now)
+  @events.push(Event { cause, now: @now, before, after: @room, sent })
+}
+
+fn Event.is_accepted(self) -> Bool { not @sent.any(message => message.text.starts_with("! ")) }
+
+fn Room.any_person(self) -> ClientId? { @people().first()?.id }
+
+// Whoever has the turn, if a round is under way.
+fn Room.wiper(self) -> ClientId? {
+  some(:turn(seat)) = @latest?.phase else return none
+  @members.first_where(member => member.seat == seat)?.id
+}
 
 fn Room.shortlist_names(self, id: ClientId) -> List<Text> {
   seat = @members[@position(id)].seat else return []
@@ -11,45 +127,18 @@ fn Room.shortlist_names(self, id: ClientId) -> List<Text> {
   (view.remaining + view.crossed_off).map(face => face.name)
 }
 
-// A visitor who isn't in the room tries to join it instead.
-fn Room.take_step(edit self, id: ClientId, step: Step, now: MonotonicTime) -> List<Message> {
-  if not @members.any(member => member.id == id) {
-    return @join(id, "p{Int(id)}", now) catch _ { [] }
-  }
-
-  action: Action = match step {
-    :leave => return @leave(id, now)
-    :wait => return @end_overdue_turn(now + 1h)
-    :who => :who
-    :score => :score
-    :start => :start
-    :back => :back
-    :look => :look
-    :review => :review
-    :wipe(spot) => :wipe(Path([spot]))
-    :name(pick) => :name_face(@shortlist_names(id).get(pick) else "nobody")
-  }
-
-  @act(id, action, now, u64(@rounds_dealt))
-}
-
 test "whatever people do, during a round nobody hears of a face that isn't on their list" (
-  steps: List<(Visitor, Step)>,
+  seed: u64,
+  steps: List<Step>,
 ) {
-  var room = Room("main", 2m)
-  now = Clock.monotonic()
-  for id in 0..3 { _ = room.join(ClientId(id), "p{id}", now) }
-  _ = room.act(ClientId(0), :start, now, 99)
-
-  for (visitor, step) in steps {
-    for message in room.take_step(ClientId(visitor), step, now) {
+  for Event { after: room, sent, .. } in play_out(3, [], seed, steps) {
+    if not room.is_in_round() { continue }
+    names = room.members.flat_map(member => room.shortlist_names(member.id))
+    for message in sent {
       own = room.shortlist_names(message.to)
-      if not room.is_in_round() { continue }
       words = message.text.replace(".", " ").replace(",", " ")
-      for member in room.members {
-        for name in room.shortlist_names(member.id) {
-          if words.words().has(name) { expect own.has(name) }
-        }
+      for name in names {
+        if words.words().has(name) { expect own.has(name) }
       }
     }
   }
@@ -93,14 +182,12 @@ test "a bot's wipe falls due three seconds after its turn begins, however that h
   expect not room.is_overdue(passed + 1h)
 }
 
-fn Room.member_in(self, seat: Seat) -> Member { @members.filter(member => member.seat == seat)[0] }
-
 // Wipes one tile after another at time `now`, for whoever has the turn, until `is_done`.
 fn Room.wipe_until(edit self, now: MonotonicTime, is_done: fn(Round) -> Bool) {
   while not is_done(@game()) {
-    :turn(seat) = @game().phase else panic("the round is over")
+    wiper = @wiper() else panic("the round is over")
     spot = @game().wall.shown.find_where(tile => tile is none) else panic("the wall is bare")
-    _ = @act(@member_in(seat).id, :wipe(Path([Spot(spot)])), now, 0)
+    _ = @act(wiper, :wipe(Path([Spot(spot)])), now, 0)
   }
 }
 
@@ -199,11 +286,7 @@ test "looking and wiping don't hold up a bot that's sure" {
   expect room.move_bots(now + 5s).contains("In room main: ann, bot1 (sharp, 1 win).")
 }
 
-type Tenths = Int where 0 <= it <= 60
-type Happening = visit(Visitor, Step) | seat_bot(Skill) | dismiss(Pick) | pass(Tenths)
-type Happenings = List<Happening> where it.size <= 40
-
-// The bots' clocks, as someone who could see every screen would keep them from the ticket's words.
+// The bots' clocks, as someone who could see every screen would keep them by NOTES.md.
 data Timekeeper {
   turn: (Int, Int)? = none,
   turn_began: MonotonicTime,
@@ -231,6 +314,7 @@ fn Timekeeper.due(self, room: Room, now: MonotonicTime) -> (ClientId, Bool)? {
   var namings = List<(MonotonicTime, ClientId, Bool)>(), wipes = copy namings
   for member in room.members {
     (some(skill), some(seat)) = (member.skill, member.seat) else continue
+    if not room.game().is_playing(seat) { continue }
     if @sure.get(member.name) is some(since) {
       namings.push((since + if skill == :sharp { 5s } else { 20s }, member.id, true))
     }
@@ -244,51 +328,26 @@ fn Timekeeper.due(self, room: Room, now: MonotonicTime) -> (ClientId, Bool)? {
     .map(move => (move.1, move.2))
 }
 
-fn Room.run_clock(edit self, edit keeper: Timekeeper, now: MonotonicTime) {
-  keeper.observe(self, now)
-  while @due_move(now) is some(move) {
-    expect keeper.due(self, now) == (move.bot, move.action is :name_face(_))
-    expect @act(move.bot, move.action, now, 0).all(message => message.to != move.bot)
-    expect @is_in_round() == (move.action is :wipe(_))
-    keeper.observe(self, now)
-  }
-
-  expect keeper.due(self, now) is none
-}
-
 test "whoever comes and goes, bots move on time, are never refused, and finish the round" (
   skills: (Skill, Skill),
   seed: u64,
-  happenings: Happenings,
+  steps: Steps,
 ) {
-  var now = Clock.monotonic()
-  var room = room_of(["ann"], bots: [skills.0, skills.1]).started(now, seed)
-  var keeper = Timekeeper { turn_began: now }
-  room.run_clock(edit keeper, now)
-  _ = room.act(ann, :wipe(Path([23])), now, 0)
-  room.run_clock(edit keeper, now)
-
-  for at, happening in happenings {
-    match happening {
-      :visit(_, :wait) => _ = room.end_overdue_turn(now)
-      :visit(visitor, step) => _ = room.take_step(ClientId(100 + visitor), step, now)
-      :seat_bot(skill) => _ = room.seat_bot(ann, ClientId(10 + at), skill)
-      :dismiss(number) => _ = room.dismiss(ann, "bot{number}", now)
-      :pass(tenths) => now += 100ms * tenths
+  var keeper = Timekeeper { turn_began: Clock.monotonic() }
+  events = play_out(1, [skills.0, skills.1], seed, [Step.play(23)] + steps + [:miss_round])
+  for at, Event { cause, now, after: room, sent, .. } in events {
+    if cause is :bot_moving(move) {
+      expect sent.all(message => message.to != move.bot)
+      expect room.is_in_round() == (move.action is :wipe(_))
     }
 
-    room.run_clock(edit keeper, now)
-  }
-
-  // With nobody typing, even 70 wipes and every person's two missed turns take under five minutes.
-  for _ in 0..300 {
-    now += 1s
-    room.run_clock(edit keeper, now)
-    _ = room.end_overdue_turn(now)
+    // A bot moves next exactly if its move is due.
     keeper.observe(room, now)
+    expect keeper.due(room, now) == match events.get(at + 1)?.cause {
+      some(:bot_moving(move)) => some((move.bot, move.action is :name_face(_)))
+      else => none
+    }
   }
-
-  expect not room.is_in_round()
 }
 
 // What ann is sent when she does this.
@@ -451,7 +510,7 @@ test "during a race, neither the score's numbers nor its order tell whom a wipe 
     == ["ann 1 0 1 0 0", "bob 1 0 1 0 0", "cy 0 0 0 0 0"]
 }
 
-// The score as the ticket tells it, kept move by move by someone who can see every screen. `held`
+// The score as NOTES.md tells it, kept move by move by someone who can see every screen. `held`
 // is for the faces of the round that's under way, and `unrivaled` for those that are no secret.
 data Line {
   rounds: Int = 0,
@@ -470,8 +529,16 @@ fn Room.faces_of(self, id: ClientId) -> Int {
   @faces_left(@members[@position(id)].seat else panic("a watcher has none")).size
 }
 
-// `mover` is whoever took the room from `before` to `after`.
-fn Scorekeeper.observe(edit self, before: Room, after: Room, mover: ClientId) {
+fn Event.mover(self) -> ClientId {
+  match @cause {
+    :typing(id, _) => id
+    :bot_moving(move) => move.bot
+    else => panic("nobody made a move")
+  }
+}
+
+fn Scorekeeper.observe(edit self, event: Event) {
+  (before, after) = (event.before, event.after)
   @lines.retain((id, _) => after.members.any(member => member.id == id))
   for member in after.members {
     is_dealt_in = after.rounds_dealt > before.rounds_dealt and after.is_playing(member.id)
@@ -482,6 +549,7 @@ fn Scorekeeper.observe(edit self, before: Room, after: Room, mover: ClientId) {
   if before.game().wall != after.game().wall {
     still_in = before.members.map(member => member.id).filter(id => before.is_playing(id))
     gone = still_in.map(id => (id, before.faces_of(id) - after.faces_of(id)))
+    mover = event.mover()
     edit line = @lines.get_or_insert(mover, Line {})
     line.wipes += 1
     for (id, count) in gone {
@@ -490,7 +558,7 @@ fn Scorekeeper.observe(edit self, before: Room, after: Room, mover: ClientId) {
     }
   }
 
-  if after.game().phase is :won(_) { @lines.get_or_insert(mover, Line {}).wins += 1 }
+  if after.game().phase is :won(_) { @lines.get_or_insert(event.mover(), Line {}).wins += 1 }
   if after.is_in_round() { return }
   for id, line in copy @lines {
     (own, rivals) = (line.own + line.held_own, line.rivals + line.held_rivals)
@@ -511,52 +579,23 @@ fn Scorekeeper.table_for(self, room: Room, asker: ClientId) -> List<Text> {
   rows.map(row => row.2)
 }
 
-// Most random steps are refused, so `wipe` and `guess` are made by someone who may.
-type Play = happen(Happening) | wipe(Spot) | guess(Pick) | start
-type Evening = List<Play> where it.size <= 60
-
 test "whoever comes and goes, the score agrees with one that's kept move by move" (
-  evening: Evening,
+  seed: u64,
+  steps: Steps,
 ) {
-  var now = Clock.monotonic(), room = room_of(["ann", "bob"]), keeper = Scorekeeper {}
-  keeper.observe(room, room, ann)
-
-  for at, play in [Play.start] + evening {
-    var mover = ann
-    if play is :wipe(_) | :guess(_) and room.game().phase is :turn(seat) {
-      mover = room.member_in(seat).id
-    }
-
-    before = copy room
-    match play {
-      :start => _ = room.act(ann, :start, now, u64(at))
-      :wipe(spot) => _ = room.take_step(mover, :wipe(spot), now)
-      :guess(pick) => _ = room.take_step(mover, :name(pick), now)
-      :happen(:visit(visitor, step)) => {
-        mover = ClientId(1 + visitor)
-        _ = room.take_step(mover, step, now)
-      }
-      :happen(:seat_bot(skill)) => _ = room.seat_bot(ann, ClientId(10 + at), skill)
-      :happen(:dismiss(number)) => _ = room.dismiss(ann, "bot{number}", now)
-      :happen(:pass(tenths)) => now += 100ms * tenths
-    }
-
-    keeper.observe(before, room, mover)
-    while room.due_move(now) is some(move) {
-      before_bot = copy room
-      _ = room.act(move.bot, move.action, now, 0)
-      keeper.observe(before_bot, room, move.bot)
-    }
-
-    for person in room.people() {
-      expect room.score_seen_by(person.id) == keeper.table_for(room, person.id)
+  var keeper = Scorekeeper {}
+  for event in play_out(2, [], seed, steps) {
+    keeper.observe(event)
+    for person in event.after.people() {
+      expect event.after.score_seen_by(person.id) == keeper.table_for(event.after, person.id)
     }
   }
 }
 
-// Who is in line and who is away, as someone who follows the ticket's words would note it down.
+// Who is in line and who is away, as someone who follows NOTES.md would note it down.
 data Register {
   line: List<Text> = [],
+  bots: List<Text> = [],  // in the order that they were seated
   away: Set<Text> = Set(),
   first_wiper: Text? = none,
   rounds: Map<Text, Int> = Map(),
@@ -569,6 +608,7 @@ fn Register.add(edit self, name: Str) {
 
 fn Register.remove(edit self, name: Str) {
   @line.retain(other => other != name)
+  @bots.retain(other => other != name)
   @away.swap_remove(name)
   if @first_wiper == name { @first_wiper = none }
 }
@@ -582,37 +622,43 @@ fn Register.deal(edit self) -> List<Text> {
   order
 }
 
-// The person `id` types this line.
-fn Room.hear(edit self, edit register: Register, id: ClientId, line: Str) -> List<Message> {
+fn Register.observe(edit self, event: Event) {
+  match event.cause {
+    :joining(name) => {
+      if @line.size == 6 and @bots.last() is some(newest) { @remove(newest) }
+      if @line.size < 6 { @add(name) }
+    }
+    :leaving(name) => @remove(name)
+    :seating_bot => if @line.size < 6 {
+      name = List.filled_by(6, at => "bot{at + 1}").filter(it => not @line.has(it))[0]
+      @add(name)
+      @bots.push(name)
+    }
+    :dismissing(name) => if not event.before.is_in_round() { @remove(name) }
+    :typing(id, action) => @hear(event, id, action)
+    :turn_running_out => if event.before.game().phase is :turn(seat) {
+      wiper = event.before.game().player_name(seat)
+      if not @bots.has(wiper) { @away.add(wiper) }
+    }
+    :bot_moving(_) | :time_passing => {}
+  }
+}
+
+fn Register.hear(edit self, event: Event, id: ClientId, action: Action) {
+  (room, sent, is_accepted) = (event.after, event.sent, event.is_accepted())
   name = "p{Int(id)}"
-  :act(action) = command.parse(line.bytes) catch _ { return [] } else return []
-  sent = @act(id, action, Clock.monotonic(), u64(@rounds_dealt))
-  is_accepted = not sent[0].text.starts_with("! ")
-  if line == "back" {
-    expect is_accepted == register.away.has(name)
-    expect sent.map(it => it.to) == if is_accepted { @people().map(it => it.id) } else { [id] }
+  if action is :back {
+    expect is_accepted == @away.has(name)
+    expect sent.map(it => it.to) == if is_accepted { room.people().map(it => it.id) } else { [id] }
     expect sent.all(message => (message.text == "{name} is back.\n") == is_accepted)
   }
 
-  if is_accepted and line.cut(' ').0 is "back" | "wipe" | "name" | "start" {
-    register.away.swap_remove(name)
-  }
-
-  if is_accepted and line == "start" {
-    order = register.deal()
+  if is_accepted and action is :back | :wipe(_) | :name_face(_) | :start { @away.swap_remove(name) }
+  if is_accepted and action is :start {
+    order = @deal()
     expect sent.any(message => message.text.contains("The order is {order.join(", ")}. "))
-    for person in @people() { expect @is_playing(person.id) == order.has(person.name) }
+    for member in room.members { expect room.is_playing(member.id) == order.has(member.name) }
   }
-
-  sent
-}
-
-// A bot moves, or else a person's turn runs out.
-fn Room.let_time_pass(edit self, edit register: Register) -> List<Message> {
-  later = @turn_began + 1h
-  if @due_move(later) is some(move) { return @act(move.bot, move.action, Clock.monotonic(), 0) }
-  if @game().phase is :turn(seat) { register.away.add(@game().player_name(seat)) }
-  @end_overdue_turn(later)
 }
 
 fn Register.expect_shown(self, room: Room, sent: [Message]) {
@@ -630,50 +676,14 @@ fn Register.expect_shown(self, room: Room, sent: [Message]) {
   }
 }
 
-type Regular = Int where 0 <= it < 4
-type Typed = back | start | look | score | who | review | wipe(Spot) | name(Pick)
-type Attendance = types(Regular, Typed) | comes_or_goes(Regular) | bot | time | much_time
-type Attendances = List<Attendance> where it.size <= 60
-
 test "whatever people do, just those who aren't away are dealt in, in the order of the line" (
-  attendances: Attendances,
+  seed: u64,
+  steps: Steps,
 ) {
-  var room = room_of(["p0", "p1", "p2"]), register = Register {}
-  for member in room.members { register.add(member.name) }
-  _ = room.hear(edit register, ann, "start")
-
-  for attendance in attendances + [:much_time, :types(0, :start)] {
-    sent: List<Message> = match attendance {
-      :types(number, _) | :comes_or_goes(number) if not register.line.has("p{number}") => {
-        register.add("p{number}")
-        room.join(ClientId(number), "p{number}", Clock.monotonic())
-      }
-      :comes_or_goes(number) => {
-        register.remove("p{number}")
-        room.leave(ClientId(number), Clock.monotonic())
-      }
-      :types(number, typed) => room.hear(edit register, ClientId(number), match typed {
-        :wipe(spot) => "wipe {grid.spot_name(spot)}"
-        :name(pick) => "name {room.shortlist_names(ClientId(number)).get(pick) else "nobody"}"
-        else => "{typed}"
-      })
-      :bot if register.line.has("bot1") => []
-      :bot => {
-        register.add("bot1")
-        room.seat_bot(ann, ClientId(9), :easy)
-      }
-      :time => room.let_time_pass(edit register)
-      :much_time => {
-        while room.is_in_round() {
-          news = room.let_time_pass(edit register)
-          register.expect_shown(room, news)
-        }
-
-        []
-      }
-    }
-
-    register.expect_shown(room, sent)
+  var register = Register {}
+  for event in play_out(3, [], seed, steps + [:miss_round, :types(0, :start)]) {
+    register.observe(event)
+    register.expect_shown(event.after, event.sent)
   }
 }
 

@@ -83,7 +83,7 @@ fn list_every_path() -> List<Path> {
   paths
 }
 
-// The ticket's rule, with nothing left out of the search.
+// The rule in NOTES.md, with nothing left out of the search.
 fn slow_sharpest(mosaic: Wall, faces: [Face]) -> Path? {
   var best: Path? = none, fewest = Int.max_value()
   for path in list_every_path() {
