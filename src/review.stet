@@ -1,7 +1,6 @@
 // Tells the story of a finished round: how much each wipe helped each player, and what each held.
 import unicode
 import ./gallery { shortlist_size }
-import ./grid
 import ./picture
 import ./round { Ending, Help, Player, Wipe }
 import ./screen
@@ -46,16 +45,16 @@ fn totals(ending: Ending) -> Text {
 
 // All the faces that one player held, and what became of each.
 pub fn shortlist(ending: Ending, player: Player) -> Text {
-  var reasons = List<Text>(), remaining = List<Text>()
+  var crossings = List<Text>(), remaining = List<Text>()
   for face in player.shortlist {
     match round.crossing_tile(ending.wipes, face, ending.truth) {
-      some(spot) => reasons.push("{face.name} by {grid.spot_name(spot)}")
+      some(spot) => crossings.push(screen.crossing(face, spot))
       none => remaining.push(face.name)
     }
   }
 
   picture.arrange(player.shortlist.map(screen.face_panel))
     + "{player.name} held these faces. The true one was {ending.truth.name}.\n"
-    + screen.list_crossed_off(reasons)
+    + screen.list_crossed_off(crossings)
     + "Left at the end: {remaining.join(", ")}.\n"
 }

@@ -310,8 +310,8 @@ pub fn Round.view(self, seat: Seat) -> View {
 
   shortlist = @players[seat].shortlist
   View {
-    remaining: shortlist.filter(face => @wall.contradiction(face.portrait) is none),
-    crossed_off: shortlist.filter(face => @wall.contradiction(face.portrait) is not none),
+    remaining: shortlist.filter(face => not @wall.contradicts(face.portrait)),
+    crossed_off: shortlist.filter(face => @wall.contradicts(face.portrait)),
   }
 }
 
@@ -464,7 +464,7 @@ fn measure_help(player: Player, before: Wall, after: Wall) -> Help? {
 }
 
 fn count_remaining(player: Player, mosaic: Wall) -> Size {
-  player.shortlist.count(face => mosaic.contradiction(face.portrait) is none)
+  player.shortlist.count(face => not mosaic.contradicts(face.portrait))
 }
 
 spec fn records_help(wipe: Wipe, players: [Player], before: Wall, after: Wall) -> Bool {
@@ -505,7 +505,7 @@ pub fn Round.name_face(edit self, seat: Seat, name: Str) fails Refusal {
 
   @check_playing(seat)
   face = find_face(@players[seat].shortlist, name) else fail Refusal.not_on_list
-  if @wall.contradiction(face.portrait) is not none { fail Refusal.crossed_off }
+  if @wall.contradicts(face.portrait) { fail Refusal.crossed_off }
 
   if face == @truth { @phase = :won(seat) } else { @put_out(seat, :named_wrong(face.name)) }
 }

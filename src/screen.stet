@@ -1,6 +1,6 @@
 // Puts a round into words and pictures for one person. `seat` is none for someone who's watching.
 import ./gallery { Face }
-import ./grid
+import ./grid { Spot }
 import ./picture { Panel }
 import ./round { Refusal, Round, Seat }
 import ./wall { Path }
@@ -20,19 +20,20 @@ pub fn board(game: Round, seat: Seat?) -> Text {
     + list_crossed_off(view.crossed_off.map(face => why_crossed_off(game, face)))
 }
 
-// Each reason is like "Opal by C4".
-pub fn list_crossed_off(reasons: [Text]) -> Text {
-  if reasons.is_empty() { return "" }
-  lines = reasons.chunks(4).map(line => line.join(", "))
+fn why_crossed_off(game: Round, face: Face) -> Text {
+  crossing(face, game.crossed_off_by(face) else panic("a tile crossed this face off"))
+}
+
+// As in "Opal by C4".
+pub fn crossing(face: Face, tile: Spot) -> Text { "{face.name} by {grid.spot_name(tile)}" }
+
+pub fn list_crossed_off(crossings: [Text]) -> Text {
+  if crossings.is_empty() { return "" }
+  lines = crossings.chunks(4).map(line => line.join(", "))
   "Crossed off: {lines.join(",\n             ")}.\n"
 }
 
 pub fn face_panel(face: Face) -> Panel { picture.of_portrait(face.name, face.portrait) }
-
-fn why_crossed_off(game: Round, face: Face) -> Text {
-  spot = game.crossed_off_by(face) else panic("a tile crossed this face off")
-  "{face.name} by {grid.spot_name(spot)}"
-}
 
 pub fn opening(number: Int, order: [Text], turn_time: Duration) -> Text {
   list_players("Round {number}. The order is", order, ". A turn lasts {turn_time}.")

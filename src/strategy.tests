@@ -116,13 +116,13 @@ test "a sharp bot's wipe is the best of all legal wipes, on fresh, smeared and c
     var next = copy mosaic
     path = if rng.below(2) == 0 { rng.below(tile_count) } else { rng.below(paths.size) }
     next.wipe(paths[path], dealt.truth.portrait)
-    if faces.all(face => next.contradiction(face.portrait) is none) { mosaic = copy next }
+    if faces.all(face => not next.contradicts(face.portrait)) { mosaic = copy next }
   }
 
   while faces.size > 1 {
     path = choose_wipe(:sharp, mosaic, faces) else panic("a tile tells the faces apart")
     expect path == slow_sharpest(mosaic, faces)
     mosaic.wipe(path, dealt.truth.portrait)
-    faces.retain(face => mosaic.contradiction(face.portrait) is none)
+    faces.retain(face => not mosaic.contradicts(face.portrait))
   }
 }

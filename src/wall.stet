@@ -98,17 +98,15 @@ pub spec fn is_wiped(before: Wall, after: Wall, path: Path, hidden: Portrait) ->
   }
 }
 
-// A spot where a tile has been shown that this portrait doesn't have. This alone crosses a face
-// off.
-pub fn Wall.contradiction(self, portrait: Portrait) -> Spot? {
-  claim if result is some(spot) { @shown[spot] is some(tile) and tile != portrait[spot] }
-  claim (result is none) == agrees(self, portrait)
+// Whether a tile has been shown that this portrait doesn't have. This alone crosses a face off.
+pub fn Wall.contradicts(self, portrait: Portrait) -> Bool {
+  claim result == not agrees(self, portrait)
 
   for spot, shown in @shown {
-    if shown is some(tile) and tile != portrait[spot] { return spot }
+    if shown is some(tile) and tile != portrait[spot] { return true }
   }
 
-  none
+  false
 }
 
 // Every tile that has been shown is this portrait's.

@@ -40,12 +40,12 @@ test "a tile contradicts a face once it's shown, and still does under a smear" {
   var other = copy dots
   other[2] = ['(', 'o', ')']
   var wall = wall_with([4, 1, 1])
-  expect wall.contradiction(other) is none
+  expect not wall.contradicts(other)
 
   wall.wipe(Path([2]), dots)
-  expect wall.contradiction(other) == 2
+  expect wall.contradicts(other)
 
   wall.wipe(Path([0, 1, 2]), dots)
   expect wall.grout[2] == 1
-  expect wall.contradiction(other) == 2 and wall.contradiction(dots) is none
+  expect wall.contradicts(other) and not wall.contradicts(dots)
 }
