@@ -34,10 +34,8 @@ fn help_row(name: Str, help: Help?) -> List<Text> {
 fn totals(ending: Ending) -> Text {
   var rows: List<List<Text>> = [["Faces crossed off by", "for themselves", "for rivals"]]
   for seat, player in ending.players {
-    wipes = ending.wipes.filter(wipe => wipe.seat == seat)
-    own = wipes.sum(wipe => wipe.for_wiper())
-    rivals = wipes.sum(wipe => wipe.for_rivals())
-    rows.push(["     {player.name}", "{own}", "{rivals}"])
+    tally = ending.tally(seat)
+    rows.push(["     {player.name}", "{tally.for_themselves}", "{tally.for_rivals}"])
   }
 
   "\n" + unicode.format_table(rows, [:left, :right, :right])

@@ -28,16 +28,16 @@ pub data Help { before: Size, after: Size }
 pub data Wipe { seat: Seat, path: Path, reach: Size, help: List<Help?> }
 
 // How many faces this wipe crossed off for the player who made it.
-pub fn Wipe.for_wiper(self) -> Int {
+fn Wipe.for_themselves(self) -> Int {
   claim result == @own_faces()
 
   count_crossed_off(@help[@seat])
 }
 
-pub fn Wipe.for_rivals(self) -> Int {
+fn Wipe.for_rivals(self) -> Int {
   claim result == @rivals_faces()
 
-  @help.sum(help => count_crossed_off(help)) - @for_wiper()
+  @help.sum(help => count_crossed_off(help)) - @for_themselves()
 }
 
 pub spec fn Wipe.own_faces(self) -> Int { @help.get(@seat).map(help => faces_gone(help)) else 0 }
@@ -398,12 +398,20 @@ pub fn Round.tally(self, seat: Seat, viewer: Seat?) -> Tally {
   claim result.for_rivals
     == @wipes.sum(wipe => if @credits(wipe, seat, viewer) { wipe.rivals_faces() } else { 0 })
 
-  made = @wipes.filter(wipe => wipe.seat == seat)
-  known = made.filter(wipe => @is_over() or (viewer == seat and wipe.had_no_rival()))
+  add_up(@wipes, seat, wipe => @is_over() or (viewer == seat and wipe.had_no_rival()))
+}
+
+// The same for a finished round, which has no secrets.
+pub fn Ending.tally(self, seat: Seat) -> Tally { add_up(@wipes, seat, _ => true) }
+
+// Counts all of this seat's wipes, and the faces of those that are known.
+fn add_up(wipes: [Wipe], seat: Seat, is_known: fn(Wipe) -> Bool) -> Tally {
+  made = wipes.filter(wipe => wipe.seat == seat)
+  known = made.filter(wipe => is_known(wipe))
   Tally {
     rounds: 1,
     wipes: made.size,
-    for_themselves: known.sum(wipe => wipe.for_wiper()),
+    for_themselves: known.sum(wipe => wipe.for_themselves()),
     for_rivals: known.sum(wipe => wipe.for_rivals()),
   }
 }
