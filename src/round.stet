@@ -1,5 +1,7 @@
 // The rules of one round. The true face and the shortlists are private to this module: the rest of
 // the program gets a player's own View, and the Ending once the round is over.
+part round/terms, proofs/round_lemmas
+
 import random { Rng }
 import ./gallery { Face, Gallery, has_distinct_names, is_fair }
 import ./grid { Spot, tile_count }
@@ -39,12 +41,6 @@ fn Wipe.for_rivals(self) -> Int {
 
   @help.sum(help => count_crossed_off(help)) - @for_themselves()
 }
-
-pub spec fn Wipe.own_faces(self) -> Int { @help.get(@seat).map(help => faces_gone(help)) else 0 }
-
-pub spec fn Wipe.rivals_faces(self) -> Int { @help.sum(help => faces_gone(help)) - @own_faces() }
-
-spec fn faces_gone(help: Help?) -> Int { (help?.before else 0) - (help?.after else 0) }
 
 fn count_crossed_off(help: Help?) -> Int {
   if help is some(it) { it.before - it.after } else { 0 }
@@ -111,12 +107,6 @@ pub type Round {
   // There's no way to win but by naming the face.
   claim every method except [name_face] { @phase is not :won(_) or @phase == old @phase }
 
-spec fn is_same_deal(a: Round, b: Round) -> Bool {
-  a.truth == b.truth and a.players.size == b.players.size and every seat, player in a.players {
-    player.name == b.players[seat].name and player.shortlist == b.players[seat].shortlist
-  }
-}
-
 // A name that was meant for the `previous` round may arrive in this one, so they share none.
 pub fn Round.deal(edit rng: Rng, names: [Text], previous: Round?) -> Round {
   require 1 <= names.size <= gallery.max_players
@@ -148,154 +138,6 @@ pub fn Round.is_playing(self, seat: Seat) -> Bool { @players[seat].standing is :
 
 pub fn Round.player_name(self, seat: Seat) -> Str { @players[seat].name }
 
-// Whether the player in this seat goes by this name.
-pub spec fn Round.is_seat_of(self, seat: Seat, name: Str) -> Bool {
-  seat < @players.size and @players[seat].name == name
-}
-
-// Whether a face on anyone's list has this name, whatever case it's typed in.
-pub spec fn Round.has_face_called(self, name: Str) -> Bool {
-  any player in @players, face in player.shortlist { face.name.lower_ascii() == name.lower_ascii() }
-}
-
-// Only a face that remains on the player's own list can be named.
-pub spec fn Round.may_name(self, seat: Seat, name: Str) -> Bool {
-  @phase is :turn(_)
-    and seat < @players.size
-    and @players[seat].standing is :playing
-    and any face in @players[seat].shortlist {
-      face.name.lower_ascii() == name.lower_ascii() and agrees(@wall, face.portrait)
-    }
-}
-
-// Whether the player in this seat would win by giving this name now.
-pub spec fn Round.would_win(self, seat: Seat, name: Str) -> Bool {
-  @phase is :turn(_)
-    and seat < @players.size
-    and @players[seat].standing is :playing
-    and name.lower_ascii() == @truth.name.lower_ascii()
-}
-
-// All that someone in `seat`, or a watcher, may know of a round that's under way. Two such rounds
-// can differ in the true face, in every rival's shortlist, and in how much a wipe helped a rival.
-pub spec fn Round.looks_like(self, other: Round, seat: Seat?) -> Bool {
-  identical(@wall, other.wall)
-    and @phase == other.phase
-    and @players.size == other.players.size
-    and every at, player in @players {
-      twin = other.players[at]
-      player.name == twin.name
-        and player.missed_turns == twin.missed_turns
-        and (player.standing is :playing) == (twin.standing is :playing)
-        and if seat == at { player.shortlist == twin.shortlist }
-    }
-    and wipes_look_alike(@wipes, other.wipes, seat)
-}
-
-spec fn wipes_look_alike(a: [Wipe], b: [Wipe], seat: Seat?) -> Bool {
-  opaque
-  a.size == b.size and every at, wipe in a { wipe.looks_like(b[at], seat) }
-}
-
-// Everyone hears who wiped where, and knows who was still in.
-spec fn Wipe.looks_like(self, other: Wipe, seat: Seat?) -> Bool {
-  @seat == other.seat
-    and @path == other.path
-    and @reach == other.reach
-    and @help.size == other.help.size
-    and every at, help in @help {
-      (help is none) == (other.help[at] is none) and if seat == at { help == other.help[at] }
-    }
-}
-
-// The tile that's given for a face doesn't depend on any that hasn't been shown.
-pub proof fn crossings_match(a: Round, b: Round) {
-  require a.looks_like(b, none)
-  claim every face: Face { a.crossed_off_by(face) == b.crossed_off_by(face) }
-
-  prove every wipe in a.wipes, at, spot in wipe.path.spots {
-    if at < wipe.reach { a.truth.portrait[spot] == b.truth.portrait[spot] }
-  }
-
-  prove every face: Face, at, wipe in a.wipes {
-    contradicts(wipe, face, a.truth) == contradicts(b.wipes[at], face, b.truth)
-  }
-}
-
-// A wipe that uncovers the same tiles in two rounds leaves them looking alike, from any seat.
-pub proof fn wipes_match(was_a: Round, was_b: Round, a: Round, b: Round, seat: Seat, path: Path) {
-  require was_a.looks_like(was_b, none), b.could_show(a.wall)
-  require a.follows_wipe(was_a, seat, path), b.follows_wipe(was_b, seat, path)
-  claim a.looks_like(b, none)
-  claim every viewer: Seat {
-    if was_a.looks_like(was_b, viewer) { a.looks_like(b, viewer) }
-  }
-
-  // The same sponge leaves the same grout, and the two faces agree wherever it has been.
-  prove every spot in 0..tile_count {
-    a.wall.grout[spot] == b.wall.grout[spot] and a.wall.shown[spot] == b.wall.shown[spot]
-  }
-}
-
-// The sponge has done its work, the wipe is recorded, and the turn has passed on.
-pub spec fn Round.follows_wipe(self, before: Round, seat: Seat, path: Path) -> Bool {
-  @players == before.players
-    and passes_turn(@players, seat, @phase)
-    and is_wiped(before.wall, @wall, path, @truth.portrait)
-    and @wipes.last() is some(record)
-    and @wipes == before.wipes + [record]
-    and record.seat == seat
-    and record.path == path
-    and record.reach == before.wall.reach(path)
-    and records_help(record, @players, before.wall, @wall)
-}
-
-// A wrong name leaves them looking alike too, whichever it was.
-pub proof fn wrong_names_match(was_a: Round, was_b: Round, a: Round, b: Round, seat: Seat) {
-  require was_a.looks_like(was_b, none)
-  require a.follows_wrong_name(was_a, seat), b.follows_wrong_name(was_b, seat)
-  claim a.looks_like(b, none)
-  claim every viewer: Seat {
-    if was_a.looks_like(was_b, viewer) { a.looks_like(b, viewer) }
-  }
-}
-
-pub spec fn Round.follows_win(self, before: Round, seat: Seat) -> Bool {
-  @phase == :won(seat)
-    and @players == before.players
-    and identical(@wall, before.wall)
-    and @wipes == before.wipes
-}
-
-pub spec fn Round.follows_wrong_name(self, before: Round, seat: Seat) -> Bool {
-  opaque
-  is_same_deal(before, self)
-    and identical(@wall, before.wall)
-    and @wipes == before.wipes
-    and puts_out(before, self, seat)
-    and @players[seat].standing is :named_wrong(_)
-}
-
-// A tally tells its viewer nothing of a rival's faces while the round is under way.
-pub proof fn tallies_match(a: Round, b: Round, seat: Seat, viewer: Seat?) {
-  require a.looks_like(b, viewer), a.phase is :turn(_)
-  claim if a.tally(seat, viewer) returns x and b.tally(seat, viewer) returns y { x == y }
-
-  prove every at, wipe in a.wipes {
-    a.credits(wipe, seat, viewer) == b.credits(b.wipes[at], seat, viewer)
-      and if a.credits(wipe, seat, viewer) { wipe.help == b.wipes[at].help }
-  }
-
-  prove a.wipes.count(wipe => wipe.seat == seat) == b.wipes.count(wipe => wipe.seat == seat)
-  prove a.wipes.map(wipe => if a.credits(wipe, seat, viewer) { wipe.own_faces() } else { 0 })
-    == b.wipes.map(wipe => if b.credits(wipe, seat, viewer) { wipe.own_faces() } else { 0 })
-  prove a.wipes.map(wipe => if a.credits(wipe, seat, viewer) { wipe.rivals_faces() } else { 0 })
-    == b.wipes.map(wipe => if b.credits(wipe, seat, viewer) { wipe.rivals_faces() } else { 0 })
-}
-
-// Whether this round's true face has every tile that `mosaic` has shown.
-pub spec fn Round.could_show(self, mosaic: Wall) -> Bool { agrees(mosaic, @truth.portrait) }
-
 // A player's shortlist, split by what the wall has shown.
 pub data View { remaining: List<Face>, crossed_off: List<Face> }
 
@@ -322,16 +164,6 @@ pub fn Round.crossed_off_by(self, face: Face) -> Spot? {
   crossing_tile(@wipes, face, @truth)
 }
 
-// Records are only ever added to, so the tile that a board gives is the one that the review will.
-pub proof fn crossing_tile_is_final(game: Round, ending: Ending, face: Face) {
-  require ending.truth == game.truth, game.wipes.size <= ending.wipes.size
-  require every at, wipe in game.wipes { ending.wipes[at] == wipe }
-  claim if game.crossed_off_by(face) is some(spot)
-      and crossing_tile(ending.wipes, face, ending.truth) returns reviewed {
-    reviewed == spot
-  }
-}
-
 // Later wipes may have contradicted the face too, but by then it had already gone.
 pub fn crossing_tile(wipes: [Wipe], face: Face, truth: Face) -> Spot? {
   claim (result is none) == wipes.all(wipe => not contradicts(wipe, face, truth))
@@ -354,12 +186,6 @@ pub fn crossing_tile(wipes: [Wipe], face: Face, truth: Face) -> Spot? {
   none
 }
 
-spec fn contradicts(wipe: Wipe, face: Face, truth: Face) -> Bool {
-  any at, spot in wipe.path.spots {
-    at < wipe.reach and face.portrait[spot] != truth.portrait[spot]
-  }
-}
-
 // Whether this player has just one face left.
 pub fn Round.is_sure(self, seat: Seat) -> Bool {
   require seat < @players.size
@@ -367,27 +193,6 @@ pub fn Round.is_sure(self, seat: Seat) -> Bool {
 
   count_remaining(@players[seat], @wall) == 1
 }
-
-// Every other face on this player's list has been crossed off.
-pub spec fn Round.has_only_truth(self, seat: Int) -> Bool {
-  0 <= seat < @players.size and every face in @players[seat].shortlist {
-    if agrees(@wall, face.portrait) { face == @truth }
-  }
-}
-
-// No two faces on a list have all the same tiles, so showing them all settles it.
-pub proof fn bare_wall_leaves_only_truth(game: Round) {
-  require game.wall.shown.all(tile => tile is not none)
-  claim every seat in 0..game.seat_count() { game.has_only_truth(seat) }
-
-  prove every player in game.players, face in player.shortlist {
-    if agrees(game.wall, face.portrait) { face.portrait == game.truth.portrait }
-  }
-}
-
-pub spec fn Round.seat_count(self) -> Int { @players.size }
-
-pub spec fn Round.records(self) -> [Wipe] { @wipes }
 
 // What this round adds to the score of the player in `seat`, as far as `viewer` may know. Until
 // it's over, the faces that a wipe crossed off would tell them how many a rival has left.
@@ -426,14 +231,6 @@ fn Wipe.had_no_rival(self) -> Bool {
   true
 }
 
-spec fn Wipe.was_alone(self) -> Bool {
-  every seat, help in @help { seat == @seat or help is none }
-}
-
-spec fn Round.credits(self, wipe: Wipe, seat: Seat, viewer: Seat?) -> Bool {
-  wipe.seat == seat and (@phase is not :turn(_) or (viewer == seat and wipe.was_alone()))
-}
-
 pub data Ending { truth: Face, players: List<Player>, wipes: List<Wipe> }
 
 pub fn Round.ending(self) -> Ending? {
@@ -452,7 +249,6 @@ pub fn Round.wipe(edit self, seat: Seat, path: Path) fails Refusal {
     == (old @phase == :turn(seat)
       and any at in 0..(old @wall).reach(path) { (old @wall).shown[path.spots[at]] is none })
   claim if fails { identical(self, old self) }
-  claim @players == old @players
   claim if succeeds { @follows_wipe(old self, seat, path) }
 
   @check_playing(seat)
@@ -473,17 +269,6 @@ fn measure_help(player: Player, before: Wall, after: Wall) -> Help? {
 
 fn count_remaining(player: Player, mosaic: Wall) -> Size {
   player.shortlist.count(face => not mosaic.contradicts(face.portrait))
-}
-
-spec fn records_help(wipe: Wipe, players: [Player], before: Wall, after: Wall) -> Bool {
-  wipe.help.size == players.size and every seat, player in players {
-    match wipe.help[seat] {
-      none => player.standing is not :playing
-      some(help) => player.standing is :playing
-        and help.before == player.shortlist.count(face => agrees(before, face.portrait))
-        and help.after == player.shortlist.count(face => agrees(after, face.portrait))
-    }
-  }
 }
 
 fn shows_new_tile(mosaic: Wall, path: Path) -> Bool {
@@ -576,28 +361,4 @@ fn next_turn(players: [Player], after: Seat) -> Phase {
   }
 
   :abandoned
-}
-
-// No other player is affected, and the turn only moves if it was this one's.
-spec fn puts_out(before: Round, after: Round, seat: Int) -> Bool {
-  0 <= seat < before.players.size == after.players.size
-    and after.players == before.players.with_item_at(seat, after.players[seat])
-    and after.players[seat].missed_turns == before.players[seat].missed_turns
-    and if before.phase is :turn(wiper) and wiper == seat {
-      passes_turn(after.players, seat, after.phase)
-    } else {
-      after.phase == before.phase
-    }
-}
-
-// Nobody who is still in is skipped, and the round is only abandoned when everyone is out.
-spec fn passes_turn(players: [Player], from: Int, phase: Phase) -> Bool {
-  match phase {
-    :turn(to) => every seat, player in players {
-      is_skipped = if from < to { from < seat < to } else { from < seat or seat < to }
-      if is_skipped { player.standing is not :playing }
-    }
-    :abandoned => every player in players { player.standing is not :playing }
-    :won(_) => false
-  }
 }
