@@ -1,6 +1,6 @@
 // The rules of one round. The true face and the shortlists are private to this module: the rest of
 // the program gets a player's own View, and the Ending once the round is over.
-part round/terms, proofs/round_lemmas
+part round/records, round/terms, proofs/round_lemmas
 
 import random { Rng }
 import ./gallery { Face, Gallery, has_distinct_names, is_fair }
@@ -21,41 +21,6 @@ pub data Player {
   shortlist: List<Face>,
   standing: Standing = :playing,
   missed_turns: Int = 0,
-}
-
-// How many of a player's faces remained, on either side of a wipe.
-pub data Help { before: Size, after: Size }
-
-// `help` has an item for each seat, which is none if that player was already out.
-pub data Wipe { seat: Seat, path: Path, reach: Size, help: List<Help?> }
-
-// How many faces this wipe crossed off for the player who made it.
-fn Wipe.for_themselves(self) -> Int {
-  claim result == @own_faces()
-
-  count_crossed_off(@help[@seat])
-}
-
-fn Wipe.for_rivals(self) -> Int {
-  claim result == @rivals_faces()
-
-  @help.sum(help => count_crossed_off(help)) - @for_themselves()
-}
-
-fn count_crossed_off(help: Help?) -> Int {
-  if help is some(it) { it.before - it.after } else { 0 }
-}
-
-// What one player has done, in one round or in several. The last two are faces crossed off.
-pub data Tally { rounds: Int = 0, wipes: Int = 0, for_themselves: Int = 0, for_rivals: Int = 0 }
-
-pub fn Tally.plus(self, other: Tally) -> Tally {
-  Tally {
-    rounds: @rounds + other.rounds,
-    wipes: @wipes + other.wipes,
-    for_themselves: @for_themselves + other.for_themselves,
-    for_rivals: @for_rivals + other.for_rivals,
-  }
 }
 
 pub type Refusal =
@@ -132,116 +97,6 @@ pub fn Round.deal(edit rng: Rng, names: [Text], previous: Round?) -> Round {
 
 fn Round.faces(self) -> List<Face> { @players.flat_map(player => player.shortlist) }
 
-pub fn Round.is_over(self) -> Bool { @phase is not :turn(_) }
-
-pub fn Round.is_playing(self, seat: Seat) -> Bool { @players[seat].standing is :playing }
-
-pub fn Round.player_name(self, seat: Seat) -> Str { @players[seat].name }
-
-// A player's shortlist, split by what the wall has shown.
-pub data View { remaining: List<Face>, crossed_off: List<Face> }
-
-pub fn Round.view(self, seat: Seat) -> View {
-  require seat < @players.size
-  claim result.remaining == @players[seat].shortlist.filter(face => agrees(@wall, face.portrait))
-  claim result.crossed_off
-    == @players[seat].shortlist.filter(face => not agrees(@wall, face.portrait))
-
-  // Whatever has been wiped or smeared, the player can still win.
-  claim result.remaining.has(@truth) and not result.crossed_off.has(@truth)
-
-  shortlist = @players[seat].shortlist
-  View {
-    remaining: shortlist.filter(face => not @wall.contradicts(face.portrait)),
-    crossed_off: shortlist.filter(face => @wall.contradicts(face.portrait)),
-  }
-}
-
-// The tile that crossed this face off, if one has.
-pub fn Round.crossed_off_by(self, face: Face) -> Spot? {
-  claim (result is none) == agrees(@wall, face.portrait)
-
-  crossing_tile(@wipes, face, @truth)
-}
-
-// Later wipes may have contradicted the face too, but by then it had already gone.
-pub fn crossing_tile(wipes: [Wipe], face: Face, truth: Face) -> Spot? {
-  claim (result is none) == wipes.all(wipe => not contradicts(wipe, face, truth))
-  claim if result is some(spot) {
-    face.portrait[spot] != truth.portrait[spot] and any at, wipe in wipes {
-      wipe.path.spots.first_items(wipe.reach).has(spot)
-        and wipe.path.spots.first_items(wipe.reach).all(other => {
-          other >= spot or face.portrait[other] == truth.portrait[other]
-        })
-        and wipes[..at].all(earlier => not contradicts(earlier, face, truth))
-    }
-  }
-
-  for wipe in wipes {
-    uncovered = wipe.path.spots[..wipe.reach]
-    differing = uncovered.filter(spot => face.portrait[spot] != truth.portrait[spot])
-    if differing.min() is some(spot) { return spot }
-  }
-
-  none
-}
-
-// Whether this player has just one face left.
-pub fn Round.is_sure(self, seat: Seat) -> Bool {
-  require seat < @players.size
-  claim result == @has_only_truth(seat)
-
-  count_remaining(@players[seat], @wall) == 1
-}
-
-// What this round adds to the score of the player in `seat`, as far as `viewer` may know. Until
-// it's over, the faces that a wipe crossed off would tell them how many a rival has left.
-pub fn Round.tally(self, seat: Seat, viewer: Seat?) -> Tally {
-  claim result.rounds == 1 and result.wipes == @wipes.count(wipe => wipe.seat == seat)
-  claim result.for_themselves
-    == @wipes.sum(wipe => if @credits(wipe, seat, viewer) { wipe.own_faces() } else { 0 })
-  claim result.for_rivals
-    == @wipes.sum(wipe => if @credits(wipe, seat, viewer) { wipe.rivals_faces() } else { 0 })
-
-  add_up(@wipes, seat, wipe => @is_over() or (viewer == seat and wipe.had_no_rival()))
-}
-
-// The same for a finished round, which has no secrets.
-pub fn Ending.tally(self, seat: Seat) -> Tally { add_up(@wipes, seat, _ => true) }
-
-// Counts all of this seat's wipes, and the faces of those that are known.
-fn add_up(wipes: [Wipe], seat: Seat, is_known: fn(Wipe) -> Bool) -> Tally {
-  made = wipes.filter(wipe => wipe.seat == seat)
-  known = made.filter(wipe => is_known(wipe))
-  Tally {
-    rounds: 1,
-    wipes: made.size,
-    for_themselves: known.sum(wipe => wipe.for_themselves()),
-    for_rivals: known.sum(wipe => wipe.for_rivals()),
-  }
-}
-
-fn Wipe.had_no_rival(self) -> Bool {
-  claim result == @was_alone()
-
-  for seat, help in @help {
-    if seat != @seat and help is not none { return false }
-  }
-
-  true
-}
-
-pub data Ending { truth: Face, players: List<Player>, wipes: List<Wipe> }
-
-pub fn Round.ending(self) -> Ending? {
-  claim (result is none) == (@phase is :turn(_))
-  claim if result is some(ending) {
-    ending.truth == @truth and ending.players == @players and ending.wipes == @wipes
-  }
-
-  if @is_over() { Ending { truth: @truth, players: @players, wipes: @wipes } } else { none }
-}
-
 // A wipe has to show a new tile, so nobody can stall a round for ever.
 pub fn Round.wipe(edit self, seat: Seat, path: Path) fails Refusal {
   require seat < @players.size
@@ -260,15 +115,6 @@ pub fn Round.wipe(edit self, seat: Seat, path: Path) fails Refusal {
   help = @players.map(player => measure_help(player, before, @wall))
   @wipes.push(Wipe { seat, path, reach: before.reach(path), help })
   @phase = next_turn(@players, seat)
-}
-
-fn measure_help(player: Player, before: Wall, after: Wall) -> Help? {
-  if player.standing is not :playing { return none }
-  Help { before: count_remaining(player, before), after: count_remaining(player, after) }
-}
-
-fn count_remaining(player: Player, mosaic: Wall) -> Size {
-  player.shortlist.count(face => not mosaic.contradicts(face.portrait))
 }
 
 fn shows_new_tile(mosaic: Wall, path: Path) -> Bool {
@@ -361,4 +207,41 @@ fn next_turn(players: [Player], after: Seat) -> Phase {
   }
 
   :abandoned
+}
+
+pub fn Round.is_over(self) -> Bool { @phase is not :turn(_) }
+
+pub fn Round.is_playing(self, seat: Seat) -> Bool { @players[seat].standing is :playing }
+
+pub fn Round.player_name(self, seat: Seat) -> Str { @players[seat].name }
+
+// A player's shortlist, split by what the wall has shown.
+pub data View { remaining: List<Face>, crossed_off: List<Face> }
+
+pub fn Round.view(self, seat: Seat) -> View {
+  require seat < @players.size
+  claim result.remaining == @players[seat].shortlist.filter(face => agrees(@wall, face.portrait))
+  claim result.crossed_off
+    == @players[seat].shortlist.filter(face => not agrees(@wall, face.portrait))
+
+  // Whatever has been wiped or smeared, the player can still win.
+  claim result.remaining.has(@truth) and not result.crossed_off.has(@truth)
+
+  shortlist = @players[seat].shortlist
+  View {
+    remaining: shortlist.filter(face => not @wall.contradicts(face.portrait)),
+    crossed_off: shortlist.filter(face => @wall.contradicts(face.portrait)),
+  }
+}
+
+// Whether this player has just one face left.
+pub fn Round.is_sure(self, seat: Seat) -> Bool {
+  require seat < @players.size
+  claim result == @has_only_truth(seat)
+
+  count_remaining(@players[seat], @wall) == 1
+}
+
+fn count_remaining(player: Player, mosaic: Wall) -> Size {
+  player.shortlist.count(face => not mosaic.contradicts(face.portrait))
 }
