@@ -20,7 +20,7 @@ pub fn Room.seat_bot(edit self, asker: ClientId, id: ClientId, skill: Skill) -> 
 
   name = @free_bot_name()
   @members.push(Member { id, name, skill })
-  @tell_all("{name} joined.\n")
+  @tell_all(screen.join_news(name))
 }
 
 fn Room.free_bot_name(self) -> Name {

@@ -61,8 +61,10 @@ pub fn joining_keeps_secrets(
     prove identical(a, Room { ..ready_a, members: a.members })
       and identical(b, Room { ..ready_b, members: a.members })
     prove look_alike(a, b, viewer)
-    (told_a, told_b) = (ready_a.tell_all("{name} joined.\n"), ready_b.tell_all("{name} joined.\n"))
-    (welcome_a, welcome_b) = (a.welcome(name), b.welcome(name))
+    (told_a, told_b) =
+      (ready_a.tell_all(screen.join_news(name)), ready_b.tell_all(screen.join_news(name)))
+    welcome_a = screen.welcome(name, a.name, a.labels(), a.latest)
+    welcome_b = screen.welcome(name, b.name, b.labels(), b.latest)
     prove told_a == told_b
     prove if a.is_in_round() and id == viewer { welcome_a == welcome_b } by {
       welcomes_match(a, b, viewer, name)
@@ -237,7 +239,7 @@ pub fn wiping_keeps_secrets(
   proved require a.members.has(wiper) and a.may_wipe(wiper, path)
   claim result
 
-  news = a.wipe_news(wiper, path)
+  news = screen.wipe_news(wiper.name, path, a.game().wall.reach(path))
   sent_a = make_wipe(edit a, wiper, path, now, seed)
   sent_b = make_wipe(edit b, wiper, path, now, seed)
   proof {
@@ -291,7 +293,9 @@ fn make_wipe(
     and game.follows_wipe(was, seat, path)
   claim room.is_in_round()
   claim keeps_waits(old room.sure_since, room.sure_since, now)
-  claim if (old room).wipe_news(wiper, path) returns news and room.show_boards(news) returns shown {
+  claim if old room.latest is some(was)
+      and screen.wipe_news(wiper.name, path, was.wall.reach(path)) returns news
+      and room.show_boards(news) returns shown {
     result == shown
   }
 
@@ -356,7 +360,8 @@ pub fn naming_keeps_secrets(
 
   // The news of a wrong name doesn't say which it was.
   if a.is_in_round() {
-    (told_a, told_b) = (a.announce(wrong_name_news(namer)), b.announce(wrong_name_news(namer)))
+    news = screen.wrong_name_news(namer.name)
+    (told_a, told_b) = (a.announce(news), b.announce(news))
     prove read_alike(told_a, told_b, viewer) by { news_matches(a, b, viewer) }
   }
 
@@ -392,7 +397,7 @@ fn give_name(
       round_ended: if room.is_in_round() { old room.round_ended } else { now },
     })
 
-  claim if room.is_in_round() and room.announce(wrong_name_news(namer)) returns told {
+  claim if room.is_in_round() and room.announce(screen.wrong_name_news(namer.name)) returns told {
     result == told
   }
 
@@ -512,11 +517,15 @@ proof fn news_matches(a: Room, b: Room, viewer: ClientId) {
 proof fn welcomes_match(a: Room, b: Room, viewer: ClientId, name: Name) {
   require look_alike(a, b, viewer), a.is_in_round()
   require any member in a.members { member.id == viewer and member.seat is none }
-  claim if a.welcome(name) returns x and b.welcome(name) returns y { x == y }
+  claim if screen.welcome(name, a.name, a.labels(), a.latest) returns x
+      and screen.welcome(name, b.name, b.labels(), b.latest) returns y {
+    x == y
+  }
 
   screens_match(a, b, viewer)
-  prove if a.look(none, false) returns x and b.look(none, false) returns y { x == y }
-  prove every greeting: Text {
-    if a.roll_call(greeting) returns x and b.roll_call(greeting) returns y { x == y }
+  prove if a.labels() returns x and b.labels() returns y { x == y }
+  prove if screen.look(a.latest, none, false) returns x
+      and screen.look(b.latest, none, false) returns y {
+    x == y
   }
 }

@@ -19,7 +19,7 @@ pub fn text(ending: Ending) -> Text {
 
 fn describe_wipe(players: [Player], wipe: Wipe) -> Text {
   rows = List.filled_by(players.size, seat => help_row(players[seat].name, wipe.help[seat]))
-  heading = "{players[wipe.seat].name} {screen.stroke(wipe.path, wipe.reach)}.\n"
+  heading = screen.wipe_news(players[wipe.seat].name, wipe.path, wipe.reach)
   heading + unicode.format_table(rows, [])
 }
 

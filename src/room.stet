@@ -5,7 +5,6 @@ part bots, counting, line, privacy
 import random
 import ./command { Action, Name }
 import ./gallery { max_players }
-import ./grid
 import ./review
 import ./round { Refusal, Round, Seat, Tally }
 import ./score
@@ -168,22 +167,17 @@ pub fn Room.join(edit self, id: ClientId, name: Name, now: MonotonicTime) -> Lis
 
   claim if succeeds
       and (old self).after_making_way(now) returns (ready, made_way)
-      and ready.tell_all("{name} joined.\n") returns told
-      and @welcome(name) returns text {
+      and ready.tell_all(screen.join_news(name)) returns told
+      and screen.welcome(name, @name, @labels(), @latest) returns text {
     result == made_way + told + [Message { to: id, text }]
   }
 
   if @members.any(member => member.name == name) { fail JoinRefusal.name_taken }
   if @people().size >= max_players { fail JoinRefusal.room_full }
 
-  news = @make_way(now) + @tell_all("{name} joined.\n")
+  news = @make_way(now) + @tell_all(screen.join_news(name))
   @members.push(Member { id, name })
-  news + tell(id, @welcome(name))
-}
-
-fn Room.welcome(self, name: Name) -> Text {
-  hint = if @members.size == 1 { "For a rival, type bot easy or bot sharp.\n" } else { "" }
-  @roll_call(greeting: "Welcome, {name}. ") + hint + @look(none, is_away: false)
+  news + tell(id, screen.welcome(name, @name, @labels(), @latest))
 }
 
 pub fn Room.leave(edit self, id: ClientId, now: MonotonicTime) -> List<Message> {
@@ -192,7 +186,7 @@ pub fn Room.leave(edit self, id: ClientId, now: MonotonicTime) -> List<Message> 
   claim notes_ending(old self, self, now)
 
   member = @members.remove(@position(id))
-  news = "{member.name} left.\n"
+  news = screen.leave_news(member.name)
   if member.seat is some(seat) and @is_in_round() {
     if @game().phase == :turn(seat) { @turn_began = now }
     @game().withdraw(seat)
@@ -286,9 +280,9 @@ pub fn Room.act(
 
   member = @members[@position(id)]
   match action {
-    :who => tell(id, @roll_call())
-    :score => tell(id, score.text(@score_rows(member.seat)) + @score_caveat())
-    :look => tell(id, @look(member.seat, member.is_away))
+    :who => tell(id, screen.roll_call(@name, @labels()))
+    :score => tell(id, score.text(@score_rows(member.seat)) + score.caveat(@is_in_round()))
+    :look => tell(id, screen.look(@latest, member.seat, member.is_away))
     :review => @review(id, none)
     :review_player(name) => @review(id, name)
     :start if @is_in_round() => refuse(id, "A round is already under way.")
@@ -299,7 +293,7 @@ pub fn Room.act(
     :back if not member.is_away => refuse(id, "You aren't away.")
     :back => {
       @note_present(id)
-      @tell_all("{member.name} is back.\n")
+      @tell_all(screen.back_news(member.name))
     }
     :wipe(path) => @wipe(member, path, now) catch e { refuse(id, screen.explain(e)) }
     :name_face(name) => @name_face(member, name, now) catch e { refuse(id, screen.explain(e)) }
@@ -328,10 +322,6 @@ fn Room.score_rows(self, viewer: Seat?) -> List<score.Row> {
   })
 }
 
-fn Room.score_caveat(self) -> Str {
-  if @is_in_round() { "This round's faces may not be counted until it's over.\n" } else { "" }
-}
-
 fn Member.tally(self, latest: Round?, viewer: Seat?) -> Tally {
   claim if latest?.phase is not some(:turn(_)) { is_tally_of(result, @totals(latest)) }
 
@@ -351,7 +341,8 @@ fn Room.review(self, id: ClientId, name: Name?) -> List<Message> {
 fn Room.wipe(edit self, member: Member, path: Path, now: MonotonicTime) -> List<Message>
     fails Refusal {
   claim if succeeds
-      and (old self).wipe_news(member, path) returns news
+      and old @latest is some(was)
+      and screen.wipe_news(member.name, path, was.wall.reach(path)) returns news
       and @show_boards(news) returns shown {
     result == shown
   }
@@ -359,17 +350,13 @@ fn Room.wipe(edit self, member: Member, path: Path, now: MonotonicTime) -> List<
   claim keeps_waits(old @sure_since, @sure_since, now)
 
   seat = @seat_of(member)
-  news = @wipe_news(member, path)
   edit game = @latest else panic("a round is under way")
+  news = screen.wipe_news(member.name, path, game.wall.reach(path))
   game.wipe(seat, path)
   note_who_is_sure(edit @sure_since, game, now)
   @turn_began = now
   @note_present(member.id)
   @show_boards(news)
-}
-
-fn Room.wipe_news(self, member: Member, path: Path) -> Text {
-  "{member.name} {screen.stroke(path, @game().wall.reach(path))}.\n"
 }
 
 fn note_who_is_sure(edit sure_since: List<MonotonicTime?>, game: Round, now: MonotonicTime) {
@@ -378,7 +365,6 @@ fn note_who_is_sure(edit sure_since: List<MonotonicTime?>, game: Round, now: Mon
   }
 }
 
-// Rivals aren't told which wrong face was named, since it's part of a private shortlist.
 fn Room.name_face(edit self, member: Member, name: Str, now: MonotonicTime) -> List<Message>
     fails Refusal {
   seat = @seat_of(member)
@@ -386,13 +372,11 @@ fn Room.name_face(edit self, member: Member, name: Str, now: MonotonicTime) -> L
   @game().name_face(seat, name)
   if had_turn { @turn_began = now }
   @note_present(member.id)
-  if @game().phase != :won(seat) { return @report(wrong_name_news(member), now) }
+  if @game().phase != :won(seat) { return @report(screen.wrong_name_news(member.name), now) }
 
   @members[@position(member.id)].wins += 1
   @report("", now)
 }
-
-fn wrong_name_news(member: Member) -> Text { "{member.name} named the wrong face, and is out.\n" }
 
 // The clock never runs out on a bot.
 pub fn Room.is_overdue(self, now: MonotonicTime) -> Bool {
@@ -423,8 +407,7 @@ pub fn Room.end_overdue_turn(edit self, now: MonotonicTime) -> List<Message> {
     if member.seat == seat { member.is_away = true }
   }
 
-  penalty = if @game().is_playing(seat) { "" } else { " again, and is out" }
-  @report("{@game().player_name(seat)} ran out of time{penalty}.\n", now)
+  @report(screen.missed_turn_news(@game(), seat), now)
 }
 
 fn Room.seat_of(self, member: Member) -> Seat fails Refusal {
@@ -467,16 +450,12 @@ fn carry_forward(edit members: List<Member>, latest: Round?) {
   for at in 0..members.size { members[at].earlier = members[at].tally(latest, none) }
 }
 
-fn Room.look(self, seat: Seat?, is_away: Bool) -> Text {
-  game = @latest else return "Type start when everyone is here.\n"
-  screen.board(game, seat) + screen.prompt(game, seat, is_away)
-}
-
 // Tells everyone news that may have ended the round.
 fn Room.report(edit self, news: Str, now: MonotonicTime) -> List<Message> {
   ending = @game().ending() else return @announce(news)
   @round_ended = now
-  @tell_all(review.text(ending)) + @show_boards("{news}{screen.outcome(@game())}{@roll_call()}")
+  outcome = "{news}{screen.outcome(@game())}{screen.roll_call(@name, @labels())}"
+  @tell_all(review.text(ending)) + @show_boards(outcome)
 }
 
 // Tells everyone the news, and what happens next.
@@ -493,16 +472,8 @@ fn Room.show_boards(self, news: Str) -> List<Message> {
     + @announce(news)
 }
 
-fn Room.roll_call(self, greeting: Str = "") -> Text {
-  screen.list_players("{greeting}In room {@name}:", @members.map(member => member.label()), ".")
-}
-
-fn Member.label(self) -> Text {
-  var details = List<Text>()
-  if @skill is some(skill) { details.push(skill.name) }
-  if @is_away { details.push("away") }
-  if @wins > 0 { details.push(@wins.with_noun("win", "wins")) }
-  if details.is_empty() { @name } else { "{@name} ({details.join(", ")})" }
+fn Room.labels(self) -> List<Text> {
+  @members.map(member => screen.label(member.name, member.skill, member.is_away, member.wins))
 }
 
 fn Room.position(self, id: ClientId) -> Int {

@@ -662,7 +662,10 @@ fn Register.hear(edit self, event: Event, id: ClientId, action: Action) {
 }
 
 fn Register.expect_shown(self, room: Room, sent: [Message]) {
-  labels = room.roll_call().replace("\n", " ").replace("(away, ", "(away) ").replace(".", ",")
+  labels = screen.roll_call(room.name, room.labels())
+    .replace("\n", " ")
+    .replace("(away, ", "(away) ")
+    .replace(".", ",")
   expect room.members.map(member => member.name) == @line
   for name in @line { expect labels.contains(" {name} (away)") == @away.has(name) }
   for row in room.score_rows(none) { expect @rounds.get(row.name) == row.tally.rounds }

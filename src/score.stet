@@ -11,6 +11,11 @@ pub fn text(rows: [Row]) -> Text {
   unicode.format_table(lines, [:left, :right, :right, :right, :right, :right])
 }
 
+// Goes below the table.
+pub fn caveat(is_in_round: Bool) -> Str {
+  if is_in_round { "This round's faces may not be counted until it's over.\n" } else { "" }
+}
+
 // The sort is stable, so rows that tie on both counts keep their order.
 fn ranked(rows: [Row]) -> List<Row> {
   claim is_permutation(result, rows)
