@@ -56,16 +56,16 @@ fn Room.make_way(edit self, now: MonotonicTime) -> List<Message> {
 
 // Deals move the line along, so only the ids tell who was seated last.
 fn Room.newest_bot(self) -> ClientId? {
-  claim (result is none) == @members.all(member => member.skill is none)
+  claim (result is none) == @members.all(member => not member.is_bot())
   claim if result is some(id) {
-    @members.any(member => member.id == id and member.skill is not none)
-      and @members.all(member => member.skill is none or Int(member.id) <= Int(id))
+    @members.any(member => member.id == id and member.is_bot())
+      and @members.all(member => not member.is_bot() or Int(member.id) <= Int(id))
   }
 
-  @members.filter(member => member.skill is not none).max_by(bot => Int(bot.id))?.id
+  @members.filter(member => member.is_bot()).max_by(bot => Int(bot.id))?.id
 }
 
-fn Member.is_bot_called(self, name: Name) -> Bool { @skill is not none and @name == name }
+fn Member.is_bot_called(self, name: Name) -> Bool { @is_bot() and @name == name }
 
 // In the order that they go in when they fall due together.
 type Deed = name_face | wipe
@@ -108,7 +108,7 @@ pub fn Room.due_move(self, now: MonotonicTime) -> BotMove? {
 
   // A bot never stalls the round. If it has the turn and can't wipe, it's about to name the face.
   claim every bot in @members {
-    if bot.skill is not none
+    if bot.is_bot()
         and bot.seat is some(seat)
         and @latest is some(game)
         and game.phase == :turn(seat) {
@@ -235,6 +235,6 @@ fn Plan.action(self, game: Round) -> Action {
 
 fn Room.is_bots_turn(self) -> Bool {
   @members.any(member => {
-    member.skill is not none and member.seat is some(seat) and @game().phase == :turn(seat)
+    member.is_bot() and member.seat is some(seat) and @game().phase == :turn(seat)
   })
 }

@@ -32,6 +32,12 @@ data Member {
   earlier: Tally = Tally {},  // of their rounds before the latest, which keeps its own records
 }
 
+fn Member.is_bot(self) -> Bool {
+  claim result == (@skill is not none)
+
+  @skill is not none
+}
+
 pub type Room {
   name: Name,
   members: List<Member> = [],  // the line for the first wipe, with newcomers last
@@ -59,7 +65,7 @@ pub type Room {
     if @members[j].seat is some(ahead) and @members[i].seat is some(behind) { ahead < behind }
   }
 
-  claim every member in @members { member.skill is none or not member.is_away }
+  claim every member in @members { not (member.is_bot() and member.is_away) }
 
   // A seat's wait to name the face is running exactly if it has one face left.
   claim if @latest is some(game) { tracks_sureness(@sure_since, game) }
@@ -92,10 +98,10 @@ pub fn Room.has_people(self) -> Bool { not @people().is_empty() }
 pub fn Room.member_ids(self) -> List<ClientId> { @members.map(member => member.id) }
 
 fn Room.people(self) -> List<Member> {
-  claim result == @members.filter(member => member.skill is none)
+  claim result == @members.filter(member => not member.is_bot())
   claim every person in result { @members.has(person) }
 
-  @members.filter(member => member.skill is none)
+  @members.filter(member => not member.is_bot())
 }
 
 // Whether this member is still in a round that's under way.
@@ -129,7 +135,7 @@ pub fn Room.join(edit self, id: ClientId, name: Name, now: MonotonicTime) -> Lis
     fails JoinRefusal {
   require @members.all(member => member.id != id)
   claim succeeds
-    == ((old @members.size < 6 or (old @members).any(member => member.skill is not none))
+    == ((old @members.size < 6 or (old @members).any(member => member.is_bot()))
       and (old @members).all(member => member.name != name))
   claim if fails { identical(self, old self) }
   claim notes_ending(old self, self, now)
@@ -395,7 +401,7 @@ pub fn Room.end_overdue_turn(edit self, now: MonotonicTime) -> List<Message> {
   claim if now - old @turn_began < old @turn_time { identical(self, old self) }
   claim before Round.miss_turn(_, seat) {
     every member in old @members {
-      if member.seat == seat { member.skill is none }
+      if member.seat == seat { not member.is_bot() }
     }
   }
 
