@@ -8,7 +8,7 @@ import ./strategy { Skill }
 
 const max_outbox_size = 128 << 10  // A client that falls further behind is disconnected.
 const tick = 250ms                 // well within the second by which a bot may be late
-const output_added = tasks.Notify.new()
+const wakeups = tasks.Notify.new()
 
 pub shared port Shared = SharedState<Hall>
 
@@ -33,8 +33,8 @@ pub fn new(turn_time: Duration) -> SharedState<Hall> {
   shared_state.new(Hall { turn_time }, Hall.visit_tables)
 }
 
-// Woken whenever something is added to this client's outbox, or their silence stops being excused.
-pub fn output_signal(id: ClientId) -> tasks.Notify { output_added.derive(Int(id)) }
+// Wakes this client's task, to send what's in its outbox or to ask again if its silence is excused.
+pub fn wakeup_for(id: ClientId) -> tasks.Notify { wakeups.derive(Int(id)) }
 
 // Seats a player, and opens the room if nobody is in it.
 pub fn Hall.join(edit self, edit tx: Tx, player: Name, name: Name) -> ClientId fails JoinRefusal {
@@ -81,11 +81,9 @@ pub fn keep_time() {
   var now = Clock.monotonic()
   while tasks.sleep(tick) is :woke {
     last_tick = replace(edit now, Clock.monotonic())
-    for id in shared_state.read(Shared, state => state.out_of_excuses(last_tick, now)) {
-      output_signal(id).wake_all()
-    }
+    wake_those_whose_grace_ended(last_tick, now)
 
-    for name in shared_state.read(Shared, state => state.overdue_rooms(now)) {
+    for name in shared_state.read(Shared, state => state.rooms_to_catch_up(now)) {
       tasks.isolated(() => {
         shared_state.change(Shared, (state, tx) => state.catch_up(edit tx, name))
       }) catch why {
@@ -97,26 +95,30 @@ pub fn keep_time() {
   }
 }
 
-// The clients in each room whose allowance after a round ran out between these two times.
-fn Hall.out_of_excuses(self, since: MonotonicTime, now: MonotonicTime) -> List<ClientId> {
-  names = @rooms.keys_where((_, each) => since < each.excused_until() <= now)
-  names.flat_map(name => @rooms.at(name).member_ids())
+// See room/silence.stet for why.
+fn wake_those_whose_grace_ended(since: MonotonicTime, now: MonotonicTime) {
+  ids = shared_state.read(Shared, state => {
+    names = state.rooms.keys_where((_, each) => since < each.grace_ends() <= now)
+    names.flat_map(name => state.rooms.at(name).member_ids())
+  })
+
+  for id in ids { wakeup_for(id).wake_all() }
 }
 
-fn Hall.overdue_rooms(self, now: MonotonicTime) -> List<Name> {
+fn Hall.rooms_to_catch_up(self, now: MonotonicTime) -> List<Name> {
   @rooms.keys_where((_, each) => each.is_overdue(now) or each.has_due_move(now))
 }
 
 // Makes the bots' moves that are due, and then ends a person's turn if it has run out.
 fn Hall.catch_up(edit self, edit tx: Tx, name: Name) {
-  edit overdue = @rooms.get_to_edit(name) else return  // Everyone may have left since.
+  edit lagging = @rooms.get_to_edit(name) else return  // Everyone may have left since.
   now = Clock.monotonic()
   var messages = List<Message>()
-  while overdue.due_move(now) is some(move) {
-    messages.append(overdue.act(move.bot, move.action, now, fresh_seed()))
+  while lagging.due_move(now) is some(move) {
+    messages.append(lagging.act(move.bot, move.action, now, fresh_seed()))
   }
 
-  messages.append(overdue.end_overdue_turn(now))
+  messages.append(lagging.end_overdue_turn(now))
   @deliver(edit tx, messages)
 }
 
@@ -158,7 +160,7 @@ fn Hall.deliver(edit self, edit tx: Tx, messages: [Message]) {
     if outbox.is_last { continue }
     outbox.is_last = outbox.text.size + message.text.size > max_outbox_size
     outbox.text.add(if outbox.is_last { "You fell too far behind.\n" } else { message.text[..] })
-    tx.wake_all(output_signal(message.to))
+    tx.wake_all(wakeup_for(message.to))
   }
 }
 

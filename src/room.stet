@@ -1,6 +1,6 @@
 // The players who sit together, and what each of them is told. A method returns its messages, and
 // the hall delivers them.
-part bots, counting, line, privacy
+part bots, counting, line, privacy, room/silence
 
 import random
 import ./command { Action, Name }
@@ -11,8 +11,6 @@ import ./score
 import ./screen
 import ./strategy { Skill }
 import ./wall { Path }
-
-pub const max_silence = 30m
 
 // Stands for one connection or one bot. Each is higher than the last, so it's never used again, as
 // a name may be.
@@ -85,7 +83,7 @@ spec fn keeps_waits(before: [MonotonicTime?], after: [MonotonicTime?], now: Mono
   }
 }
 
-// The silence that's excused after a round is counted from the very move that ended it.
+// The grace period after a round is counted from the very move that ended it.
 spec fn notes_ending(before: Room, after: Room, now: MonotonicTime) -> Bool {
   has_ended = before.is_in_round() and not after.is_in_round()
   after.round_ended == if has_ended { now } else { before.round_ended }
@@ -108,27 +106,6 @@ fn Room.people(self) -> List<Member> {
 fn Room.is_playing(self, id: ClientId) -> Bool {
   @members[@position(id)].seat is some(seat) and @is_in_round() and @game().is_playing(seat)
 }
-
-// Whether this member keeps their seat, however long ago they last typed. Someone who is waiting
-// for a round to end has nothing to type, so their silence only counts from when it does.
-pub fn Room.excuses_silence(self, id: ClientId, now: MonotonicTime) -> Bool {
-  claim every member in @members {
-    is_waiting = @is_in_round() or now < @round_ended + 30m
-    is_still_in = @latest is some(game)
-      and game.phase is :turn(_)
-      and member.seat is some(seat)
-      and game.is_playing(seat)
-    if member.id == id {
-      result == (is_still_in or (is_waiting and not member.is_away))
-    }
-  }
-
-  if @members[@position(id)].is_away { return @is_playing(id) }
-  @is_in_round() or now < @excused_until()
-}
-
-// Nobody is told when that time comes, so the hall has to watch for it.
-pub fn Room.excused_until(self) -> MonotonicTime { @round_ended + max_silence }
 
 // Seats a person. If the room is full, its newest bot leaves first.
 pub fn Room.join(edit self, id: ClientId, name: Name, now: MonotonicTime) -> List<Message>
@@ -196,7 +173,8 @@ pub fn Room.leave(edit self, id: ClientId, now: MonotonicTime) -> List<Message> 
   if member.seat is some(seat) and @is_in_round() {
     if @game().phase == :turn(seat) { @turn_began = now }
     @game().withdraw(seat)
-    return @report(news, now)
+    @note_if_ended(now)
+    return @report(news)
   }
 
   @tell_all(news)
@@ -377,11 +355,12 @@ fn Room.name_face(edit self, member: Member, name: Str, now: MonotonicTime) -> L
   had_turn = @game().phase == :turn(seat)
   @game().name_face(seat, name)
   if had_turn { @turn_began = now }
+  @note_if_ended(now)
   @note_present(member.id)
-  if @game().phase != :won(seat) { return @report(screen.wrong_name_news(member.name), now) }
+  if @game().phase != :won(seat) { return @report(screen.wrong_name_news(member.name)) }
 
   @members[@position(member.id)].wins += 1
-  @report("", now)
+  @report("")
 }
 
 // The clock never runs out on a bot.
@@ -409,11 +388,12 @@ pub fn Room.end_overdue_turn(edit self, now: MonotonicTime) -> List<Message> {
   :turn(seat) = @game().phase else panic("a round is under way")
   @game().miss_turn(seat)
   @turn_began = now
+  @note_if_ended(now)
   for edit member in @members {
     if member.seat == seat { member.is_away = true }
   }
 
-  @report(screen.missed_turn_news(@game(), seat), now)
+  @report(screen.missed_turn_news(@game(), seat))
 }
 
 fn Room.seat_of(self, member: Member) -> Seat fails Refusal {
@@ -457,9 +437,8 @@ fn carry_forward(edit members: List<Member>, latest: Round?) {
 }
 
 // Tells everyone news that may have ended the round.
-fn Room.report(edit self, news: Str, now: MonotonicTime) -> List<Message> {
+fn Room.report(self, news: Str) -> List<Message> {
   ending = @game().ending() else return @announce(news)
-  @round_ended = now
   outcome = "{news}{screen.outcome(@game())}{screen.roll_call(@name, @labels())}"
   @tell_all(review.text(ending)) + @show_boards(outcome)
 }

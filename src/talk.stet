@@ -73,15 +73,14 @@ fn serve_guest(edit connection: listener.Connection, guest: Guest) {
     connection.send(outbox.text)
     if outbox.is_last { return }
 
-    // The listener counts silence from the last input. Once there's no excuse for it, this loop
-    // comes around again, and someone who has been silent for too long is cut off at once.
+    // This loop comes around again whenever the answer changes. See room/silence.stet.
     is_excused = shared_state.read(Shared, state => state.excuses_silence(id))
     connection.idle_timeout = if is_excused { forever } else { max_silence }
 
     connection.mark_idle()
     line = connection.read_line_or(
       max_line_size,
-      hall.output_signal(id),
+      hall.wakeup_for(id),
       () => shared_state.read(
         Shared,
         state => state.has_output(id) or state.excuses_silence(id) != is_excused,
