@@ -67,6 +67,13 @@ fn Room.newest_bot(self) -> ClientId? {
 
 fn Member.is_bot_called(self, name: Name) -> Bool { @is_bot() and @name == name }
 
+// Starts the wait to name the face, for each seat that a wipe has just left with one.
+fn note_who_is_sure(edit sure_since: List<MonotonicTime?>, game: Round, now: MonotonicTime) {
+  for seat in 0..sure_since.size {
+    if sure_since[seat] is none and game.is_sure(seat) { sure_since[seat] = now }
+  }
+}
+
 // In the order that they go in when they fall due together.
 type Deed = name_face | wipe
 
@@ -231,10 +238,4 @@ fn Plan.action(self, game: Round) -> Action {
     :wipe =>
       :wipe(strategy.choose_wipe(@skill, game.wall, faces) else panic("a tile is still hidden"))
   }
-}
-
-fn Room.is_bots_turn(self) -> Bool {
-  @members.any(member => {
-    member.is_bot() and member.seat is some(seat) and @game().phase == :turn(seat)
-  })
 }
