@@ -20,7 +20,7 @@ pub fn skip_unread(connections: [Str]) {
 }
 
 // Something that a player read, and when, in milliseconds. A read ends a little after the text
-// arrives, so src/room.tests has the exact times.
+// arrives, so src/room/bots.tests has the exact times.
 pub data Heard { text: Text, at: Int }
 
 // For what the clock or a bot will bring: types `text`, and reads on until `wanted` has arrived.
