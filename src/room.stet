@@ -1,7 +1,7 @@
 // The players who sit together. This file has who they are and how they come and go, and each part
 // in room/ has one more job. A method returns its messages, and the hall delivers them.
 part room/actions, room/bots, room/line, room/messages, room/scoring, room/silence, room/turn_clock
-part proofs/counting, proofs/privacy
+part room/terms, proofs/counting, proofs/moves, proofs/privacy
 
 import random
 import ./command { Action, Name }
@@ -70,23 +70,6 @@ pub type Room {
   claim every pub method except [act] { @sure_since == old @sure_since }
   claim every pub method except [act] { Round.deal never called }
   claim every pub method except [act] { keeps_totals(old self, self) }
-
-spec fn tracks_sureness(sure_since: [MonotonicTime?], game: Round) -> Bool {
-  sure_since.size == game.seat_count()
-    and every seat, since in sure_since { (since is not none) == game.has_only_truth(seat) }
-}
-
-spec fn keeps_waits(before: [MonotonicTime?], after: [MonotonicTime?], now: MonotonicTime) -> Bool {
-  after.size == before.size and every seat, since in before {
-    after[seat] == since or (since is none and after[seat] == now)
-  }
-}
-
-// The grace period after a round is counted from the very move that ended it.
-spec fn notes_ending(before: Room, after: Room, now: MonotonicTime) -> Bool {
-  has_ended = before.is_in_round() and not after.is_in_round()
-  after.round_ended == if has_ended { now } else { before.round_ended }
-}
 
 pub fn Room.new(name: Name, turn_time: Duration) -> Room { Room { name, turn_time } }
 
@@ -161,14 +144,6 @@ pub fn Room.leave(edit self, id: ClientId, now: MonotonicTime) -> List<Message> 
   }
 
   @tell_all(news)
-}
-
-spec fn with_present(members: [Member], id: ClientId) -> [Member] {
-  members.map(member => Member { ..member, is_away: member.is_away and member.id != id })
-}
-
-spec fn Room.sits_in(self, id: ClientId, seat: Seat) -> Bool {
-  any member in @members { member.id == id and member.seat == seat }
 }
 
 pub fn Room.has_people(self) -> Bool { not @people().is_empty() }

@@ -1,47 +1,6 @@
-// Proves that the score counts each round and each wipe once, and for the right member. Nothing
-// calls this code.
+// Only for proofs. Shows that the score counts each round and each wipe once, and for the right
+// member.
 part of room
-
-// All that a member has done since they joined, including what the table still holds back.
-spec data Totals { rounds: Int, wipes: Int, own_faces: Int, rivals_faces: Int }
-
-spec fn Room.totals(self, member: Member) -> Totals { member.totals(@latest) }
-
-spec fn Member.totals(self, latest: Round?) -> Totals {
-  before = Totals {
-    rounds: @earlier.rounds,
-    wipes: @earlier.wipes,
-    own_faces: @earlier.for_themselves,
-    rivals_faces: @earlier.for_rivals,
-  }
-
-  (some(game), some(seat)) = (latest, @seat) else return before
-  Totals {
-    rounds: before.rounds + 1,
-    wipes: before.wipes + game.records().count(wipe => wipe.seat == seat),
-    own_faces: before.own_faces
-      + game.records().sum(wipe => if wipe.seat == seat { wipe.own_faces() } else { 0 }),
-    rivals_faces: before.rivals_faces
-      + game.records().sum(wipe => if wipe.seat == seat { wipe.rivals_faces() } else { 0 }),
-  }
-}
-
-spec fn is_tally_of(tally: Tally, totals: Totals) -> Bool {
-  tally.rounds == totals.rounds
-    and tally.wipes == totals.wipes
-    and tally.for_themselves == totals.own_faces
-    and tally.for_rivals == totals.rivals_faces
-}
-
-// A row never lags in rounds or wipes, and lags in faces only while a round is under way.
-spec fn Room.is_row_of(self, row: score.Row, member: Member) -> Bool {
-  totals = @totals(member)
-  row.name == member.name
-    and row.wins == member.wins
-    and row.tally.rounds == totals.rounds
-    and row.tally.wipes == totals.wipes
-    and if not @is_in_round() { is_tally_of(row.tally, totals) }
-}
 
 // A deal adds a round for everyone who isn't away, and loses and repeats nothing of the last one.
 pub fn deals_count_once(
@@ -103,13 +62,6 @@ pub fn wipes_count_once(
   )
 }
 
-spec fn Room.may_wipe(self, member: Member, path: Path) -> Bool {
-  @latest is some(game)
-    and member.seat is some(seat)
-    and game.phase == :turn(seat)
-    and any at in 0..game.wall.reach(path) { game.wall.shown[path.spots[at]] is none }
-}
-
 // Every other command, including any that's added later.
 pub fn nothing_else_counts(
   edit room: Room,
@@ -124,11 +76,4 @@ pub fn nothing_else_counts(
   before = copy room
   _ = room.act(id, action, now, seed)
   proof_only(keeps_totals(before, room))
-}
-
-spec fn keeps_totals(before: Room, after: Room) -> Bool {
-  opaque
-  every was in before.members, member in after.members {
-    if member.id == was.id { after.totals(member) == before.totals(was) }
-  }
 }

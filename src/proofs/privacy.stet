@@ -1,7 +1,7 @@
-// Proves that what a room tells someone during a round doesn't depend on the hidden tiles or on a
-// rival's shortlist. Each proof takes two rooms that may differ in those, and does the same in
-// both. The viewer is sent the same text, and the rooms still look alike, so the next proof applies
-// in turn. Nothing calls this code. A new method of Room that returns messages needs a proof here.
+// Only for proofs. Shows that what a room tells someone during a round doesn't depend on the hidden
+// tiles or on a rival's shortlist. Each proof takes two rooms that may differ in those, and does
+// the same in both. The viewer is sent the same text, and the rooms still look alike, so the next
+// proof applies in turn. A new public method of Room that returns messages needs a proof here.
 part of room
 
 // Two rooms that `viewer`, a person or a bot, must not be able to tell apart.
@@ -54,8 +54,8 @@ pub fn joining_keeps_secrets(
     news_matches(ready_a, ready_b, viewer)
   }
 
-  (sent_a, refusal_a) = try_join(edit a, id, name, now)
-  (sent_b, refusal_b) = try_join(edit b, id, name, now)
+  (sent_a, refusal_a) = join_in_proof(edit a, id, name, now)
+  (sent_b, refusal_b) = join_in_proof(edit b, id, name, now)
   prove refusal_a == refusal_b
   if refusal_a is none {
     prove identical(a, Room { ..ready_a, members: a.members })
@@ -76,21 +76,6 @@ pub fn joining_keeps_secrets(
   }
 
   proof_only(refusal_a == refusal_b and still_alike(a, b, sent_a, sent_b, viewer))
-}
-
-fn Room.after_making_way(self, now: MonotonicTime) -> (Room, List<Message>) {
-  var room = copy self
-  news = room.make_way(now)
-  (room, news)
-}
-
-fn try_join(
-  edit room: Room,
-  id: ClientId,
-  name: Name,
-  now: MonotonicTime,
-) -> (List<Message>, JoinRefusal?) {
-  (room.join(id, name, now) catch refusal { return ([], refusal) }, none)
 }
 
 pub fn leaving_keeps_secrets(
@@ -240,8 +225,8 @@ pub fn wiping_keeps_secrets(
   claim result
 
   news = screen.wipe_news(wiper.name, path, a.game().wall.reach(path))
-  sent_a = make_wipe(edit a, wiper, path, now, seed)
-  sent_b = make_wipe(edit b, wiper, path, now, seed)
+  sent_a = wipe_in_proof(edit a, wiper, path, now, seed)
+  sent_b = wipe_in_proof(edit b, wiper, path, now, seed)
   proof {
     if is_same_reveal(a, b)
         and (old a.latest, old b.latest, a.latest, b.latest, wiper.seat)
@@ -269,37 +254,6 @@ pub fn wiping_keeps_secrets(
 
 spec fn is_same_reveal(a: Room, b: Room) -> Bool {
   a.latest is some(game) and b.latest is some(twin) and twin.could_show(game.wall)
-}
-
-// All that an accepted wipe does to one room, so that the proof above needn't search through two.
-fn make_wipe(
-  edit room: Room,
-  wiper: Member,
-  path: Path,
-  now: MonotonicTime,
-  seed: u64,
-) -> List<Message> {
-  proved require room.members.has(wiper) and room.may_wipe(wiper, path)
-  claim room.members == with_present(old room.members, wiper.id)
-  claim identical(room, Room {
-    ..old room,
-    members: room.members,
-    latest: room.latest,
-    sure_since: room.sure_since,
-    turn_began: now,
-  })
-
-  claim (old room.latest, room.latest, wiper.seat) is (some(was), some(game), some(seat))
-    and game.follows_wipe(was, seat, path)
-  claim room.is_in_round()
-  claim keeps_waits(old room.sure_since, room.sure_since, now)
-  claim if old room.latest is some(was)
-      and screen.wipe_news(wiper.name, path, was.wall.reach(path)) returns news
-      and room.show_boards(news) returns shown {
-    result == shown
-  }
-
-  room.act(wiper.id, :wipe(path), now, seed)
 }
 
 // The viewer doesn't learn from a refusal of their own whose list has that name.
@@ -345,8 +299,8 @@ pub fn naming_keeps_secrets(
   prove b.may_name(id, name_b)
   namer = a.members[a.position(id)]
   spec is_wrong = not a.would_win(id, name_a)
-  sent_a = give_name(edit a, namer, name_a, now, seed)
-  sent_b = give_name(edit b, namer, name_b, now, seed)
+  sent_a = name_in_proof(edit a, namer, name_a, now, seed)
+  sent_b = name_in_proof(edit b, namer, name_b, now, seed)
   proof {
     if is_wrong
         and (old a.latest, old b.latest, a.latest, b.latest, namer.seat)
@@ -366,43 +320,6 @@ pub fn naming_keeps_secrets(
   }
 
   proof_only(still_alike(a, b, sent_a, sent_b, viewer))
-}
-
-// All that an accepted name does to one room.
-fn give_name(
-  edit room: Room,
-  namer: Member,
-  name: Text,
-  now: MonotonicTime,
-  seed: u64,
-) -> List<Message> {
-  proved require room.members.has(namer) and room.may_name(namer.id, name)
-  spec is_right = (old room).would_win(namer.id, name)
-  claim room.members.size == old room.members.size and every at, was in old room.members {
-    room.members[at]
-      == if was.id == namer.id {
-        Member { ..was, is_away: false, wins: was.wins + Int(is_right) }
-      } else {
-        was
-      }
-  }
-
-  claim (old room.latest, room.latest, namer.seat) is (some(was), some(game), some(seat))
-    and if is_right { game.follows_win(was, seat) } else { game.follows_wrong_name(was, seat) }
-    and identical(room, Room {
-      ..old room,
-      members: room.members,
-      latest: room.latest,
-      turn_began: if was.phase == :turn(seat) { now } else { old room.turn_began },
-      round_ended: if room.is_in_round() { old room.round_ended } else { now },
-    })
-
-  claim if room.is_in_round() and room.announce(screen.wrong_name_news(namer.name)) returns told {
-    result == told
-  }
-
-  prove room.members[room.position(namer.id)] == namer
-  room.act(namer.id, :name_face(name), now, seed)
 }
 
 // Any two deals that give the viewer the same wall and shortlist are announced in the same way. The
@@ -430,49 +347,26 @@ pub fn dealing_keeps_secrets(
   )
 }
 
-spec fn Room.may_name(self, id: ClientId, name: Str) -> Bool {
-  @latest is some(game) and any member in @members {
-    member.id == id and member.seat is some(seat) and game.may_name(seat, name)
-  }
-}
-
-spec fn Room.would_win(self, id: ClientId, name: Str) -> Bool {
-  @latest is some(game) and any member in @members {
-    member.id == id and member.seat is some(seat) and game.would_win(seat, name)
-  }
-}
-
 // The viewer's own board and prompt are the same in both rooms.
 proof fn screens_match(a: Room, b: Room, viewer: ClientId) {
-  claim if look_alike(a, b, viewer)
-      and a.is_in_round()
-      and a.latest is some(game)
-      and b.latest is some(twin) {
-    every member in a.members {
-      if member.id == viewer
-          and screen.board(game, member.seat) returns x
-          and screen.board(twin, member.seat) returns y {
-        x == y
-      }
+  require look_alike(a, b, viewer), a.is_in_round()
+  claim every member in a.members {
+    if member.id == viewer
+        and screen.board(a.game(), member.seat) returns x
+        and screen.board(b.game(), member.seat) returns y {
+      x == y
     }
   }
 
-  claim if look_alike(a, b, viewer)
-      and a.is_in_round()
-      and a.latest is some(game)
-      and b.latest is some(twin) {
-    every member in a.members {
-      if member.id == viewer
-          and screen.prompt(game, member.seat, member.is_away) returns x
-          and screen.prompt(twin, member.seat, member.is_away) returns y {
-        x == y
-      }
+  claim every member in a.members {
+    if member.id == viewer
+        and screen.prompt(a.game(), member.seat, member.is_away) returns x
+        and screen.prompt(b.game(), member.seat, member.is_away) returns y {
+      x == y
     }
   }
 
-  if look_alike(a, b, viewer) and a.latest is some(game) and b.latest is some(twin) {
-    round.crossings_match(game, twin)
-  }
+  round.crossings_match(a.game(), b.game())
 }
 
 // So is the score that they're shown.

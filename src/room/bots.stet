@@ -174,31 +174,6 @@ fn Room.next_plan(self) -> Plan? {
   @members.flat_map(member => @plans(member)).min_by(plan => (plan.due, Int(plan.deed), plan.seat))
 }
 
-spec fn goes_before(a: Plan, b: Plan) -> Bool {
-  if a.due != b.due {
-    a.due < b.due
-  } else if a.deed != b.deed {
-    a.deed == :name_face
-  } else {
-    a.seat < b.seat
-  }
-}
-
-spec fn Room.has_plan(self, member: Member, plan: Plan) -> Bool {
-  member.id == plan.bot
-    and member.skill == plan.skill
-    and member.seat == plan.seat
-    and @latest is some(game)
-    and game.phase is :turn(wiper)
-    and plan.seat < game.seat_count()
-    and game.is_playing(plan.seat)
-    and match plan.deed {
-      :name_face => @sure_since[plan.seat] is some(since)
-        and plan.due == since + if plan.skill == :sharp { 5s } else { 20s }
-      :wipe => wiper == plan.seat and game.wall.shown.has(none) and plan.due == @turn_began + 3s
-    }
-}
-
 fn Room.plans(self, member: Member) -> List<Plan> {
   claim every plan: Plan { result.has(plan) == @has_plan(member, plan) }
 

@@ -53,25 +53,3 @@ fn assign_seats(edit members: List<Member>) -> List<Text> {
 
   names
 }
-
-// Whoever had the first wipe goes to the back, and those behind them move up.
-spec fn next_place(line: [Member], at: Int) -> Int {
-  first = line.find_where(member => member.seat == 0) else return at
-  if at == first { line.size - 1 } else if at > first { at - 1 } else { at }
-}
-
-spec fn moves_line_along(before: [Member], after: [Member]) -> Bool {
-  after.size == before.size
-    and every at, was in before { after[next_place(before, at)].id == was.id }
-}
-
-// The first in line who isn't away wipes first, and so on.
-spec fn seats_in_order(line: [Member]) -> Bool {
-  every at, member in line {
-    if member.is_away {
-      member.seat is none
-    } else {
-      member.seat is some(seat) and seat == line[..at].count(ahead => not ahead.is_away)
-    }
-  }
-}
