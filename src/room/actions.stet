@@ -9,69 +9,42 @@ pub fn Room.act(
   now: MonotonicTime,
   seed: u64,
 ) -> List<Message> {
-  // A member moves only for their own seat, and as they asked.
-  claim before Round.wipe(_, seat, path) { (old self).sits_in(id, seat) and action == :wipe(path) }
-  claim before Round.name_face(_, seat, name) {
-    (old self).sits_in(id, seat) and action is :name_face(typed) and typed == name
-  }
-
-  // A refusal changes nothing, not even the clock, and nobody else hears of it.
-  claim if refuse called {
-    identical(self, old self) and result is [only] and only.to == id
-  }
-
+  // What changes nothing: a question, or a refusal, which doesn't even restart the clock. Nobody
+  // else hears of a refusal or a request for the score.
   claim if action is :who | :score | :look | :review | :review_player(_) {
     identical(self, old self)
   }
 
   claim if action is :score { result is [only] and only.to == id }
-
-  // Anyone can start a round, but nobody can deal away one that's under way.
-  claim if action is :start { @is_in_round() }
-  claim before Round.deal(_, _, _) { action is :start and not (old self).is_in_round() }
-  claim if action is :start and (old self).is_in_round() { identical(self, old self) }
-
-  // A name that was meant for the last round means nothing in the next, so it's refused.
-  claim if action is :start and not (old self).is_in_round() {
-    every name: Text {
-      if old @latest is some(previous) and previous.has_face_called(name) {
-        @latest is some(game) and not game.has_face_called(name)
-      }
-    }
+  claim if refuse called {
+    identical(self, old self) and result is [only] and only.to == id
   }
 
-  // Nobody is kept from the first wipe or gets it again ahead of the rest, or loses their place in
-  // line by being away.
-  claim if action is :start and not (old self).is_in_round() {
+  // Dealing: anyone can start a round, but nobody can deal away one that's under way. Everyone who
+  // isn't away is dealt in, in the order of the line, and no name of the last round comes back.
+  spec is_deal = action is :start and not (old self).is_in_round()
+  claim if action is :start { @is_in_round() }
+  claim if action is :start and not is_deal { identical(self, old self) }
+  claim before Round.deal(_, _, _) { is_deal }
+  claim if is_deal {
     moves_line_along(old @members, @members) and seats_in_order(@members)
   }
 
-  // Everyone is dealt in but those who are away, and nobody else is.
-  claim if action is :start and not (old self).is_in_round() {
-    @latest is some(game)
-      and game.seat_count() == @members.count(member => not member.is_away)
-      and every member in @members {
-        member.is_away != (member.seat is some(seat) and game.is_playing(seat))
-      }
+  claim if is_deal {
+    @latest is some(game) and deals_in_those_present(@members, game)
   }
 
-  // No command makes anyone away, and only these bring them back, if they aren't refused.
-  claim every was in old @members, member in @members {
-    is_back =
-      was.id == id and action is :back | :start | :wipe(_) | :name_face(_) and refuse never called
-    if member.id == was.id { member.is_away == (was.is_away and not is_back) }
+  claim if is_deal and old @latest is some(previous) {
+    @latest is some(game) and shares_no_name(previous, game)
   }
 
-  claim every was in old @members {
-    if action is :back and was.id == id { (refuse never called) == was.is_away }
+  // Wiping and naming: a member moves only for their own seat, and as they asked. A win is counted
+  // for the first to name the true face, and for nobody else.
+  claim before Round.wipe(_, seat, path) { (old self).sits_in(id, seat) and action == :wipe(path) }
+  claim before Round.name_face(_, seat, name) {
+    (old self).sits_in(id, seat) and action is :name_face(typed) and typed == name
   }
 
-  claim notes_ending(old self, self, now)
-
-  // A wait to name the face runs from the move that began it, and only a deal cancels it.
-  claim if action is not :start { keeps_waits(old @sure_since, @sure_since, now) }
-
-  // A win is counted for the first to name the true face, and for nobody else.
   claim @members.size == old @members.size and every member in old @members {
     has_won = member.id == id
       and action is :name_face(name)
@@ -82,6 +55,22 @@ pub fn Room.act(
       after.id == member.id and after.wins == member.wins + Int(has_won)
     }
   }
+
+  // Being away: no command makes anyone away, and only these bring them back, if not refused.
+  claim every was in old @members, member in @members {
+    is_back =
+      was.id == id and action is :back | :start | :wipe(_) | :name_face(_) and refuse never called
+    if member.id == was.id { member.is_away == (was.is_away and not is_back) }
+  }
+
+  claim every was in old @members {
+    if action is :back and was.id == id { (refuse never called) == was.is_away }
+  }
+
+  // The clocks: the grace period and a wait to name the face each run from the move that began
+  // them, and only a deal cancels a wait.
+  claim notes_ending(old self, self, now)
+  claim if action is not :start { keeps_waits(old @sure_since, @sure_since, now) }
 
   member = @members[@position(id)]
   match action {

@@ -46,6 +46,20 @@ spec fn seats_in_order(line: [Member]) -> Bool {
   }
 }
 
+// Everyone is dealt in but those who are away, and nobody else is.
+spec fn deals_in_those_present(members: [Member], game: Round) -> Bool {
+  game.seat_count() == members.count(member => not member.is_away) and every member in members {
+    member.is_away != (member.seat is some(seat) and game.is_playing(seat))
+  }
+}
+
+// A name that was meant for the last round means nothing in the next, so it's refused.
+spec fn shares_no_name(previous: Round, game: Round) -> Bool {
+  every name: Text {
+    if previous.has_face_called(name) { not game.has_face_called(name) }
+  }
+}
+
 spec fn tracks_sureness(sure_since: [MonotonicTime?], game: Round) -> Bool {
   sure_since.size == game.seat_count()
     and every seat, since in sure_since { (since is not none) == game.has_only_truth(seat) }
