@@ -49,7 +49,12 @@ pub fn joining_keeps_secrets(
   // A join that isn't refused makes way if it has to, and then welcomes the newcomer.
   (ready_a, news_a) = a.after_making_way(now)
   (ready_b, news_b) = b.after_making_way(now)
-  prove look_alike(ready_a, ready_b, viewer)
+
+  // The search runs out unless it's told to split on whether a bot leaves.
+  prove look_alike(ready_a, ready_b, viewer) by {
+    cases a.members.size == 6 and a.newest_bot() is not none
+  }
+
   prove if ready_a.is_in_round() { read_alike(news_a, news_b, viewer) } by {
     news_matches(ready_a, ready_b, viewer)
   }
@@ -61,8 +66,8 @@ pub fn joining_keeps_secrets(
     prove identical(a, Room { ..ready_a, members: a.members })
       and identical(b, Room { ..ready_b, members: a.members })
     prove look_alike(a, b, viewer)
-    (told_a, told_b) =
-      (ready_a.tell_all(screen.join_news(name)), ready_b.tell_all(screen.join_news(name)))
+    news = screen.join_news(name)
+    (told_a, told_b) = (ready_a.tell_all(news), ready_b.tell_all(news))
     welcome_a = screen.welcome(name, a.name, a.labels(), a.latest)
     welcome_b = screen.welcome(name, b.name, b.labels(), b.latest)
     prove told_a == told_b
