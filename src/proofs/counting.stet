@@ -14,10 +14,6 @@ pub fn deals_count_once(
 
   before = copy room
   _ = room.act(id, :start, now, seed)
-  prove every was in before.members, member in room.members {
-    if member.id == was.id { is_tally_of(member.earlier, before.totals(was)) }
-  }
-
   proof_only(
     every was in before.members,
     member in room.members {

@@ -138,6 +138,8 @@ pub fn bots_dont_cheat(a: Room, b: Room, bot: ClientId, now: MonotonicTime) -> P
   claim result
 
   (plan_a, plan_b) = (a.next_plan(), b.next_plan())
+
+  // The bot has the same plans in both rooms, though another bot's may come first.
   prove every member in a.members, plan: Plan {
     if member.id == bot { a.has_plan(member, plan) == b.has_plan(member, plan) }
   }
@@ -185,7 +187,6 @@ pub fn commands_keep_secrets(
 
   // Only `back` changes the room, and it leaves the round alone.
   prove if action is not :back { identical(a, old a) and identical(b, old b) }
-  prove look_alike(a, b, viewer) and a.is_in_round()
   proof screens_match(a, b, viewer)
   prove if action is :score { read_alike(sent_a, sent_b, viewer) } by { scores_match(a, b, viewer) }
 

@@ -94,6 +94,8 @@ pub proof fn tallies_match(a: Round, b: Round, seat: Seat, viewer: Seat?) {
   }
 
   prove a.wipes.count(wipe => wipe.seat == seat) == b.wipes.count(wipe => wipe.seat == seat)
+
+  // Each of the two sums is over the same numbers.
   prove a.wipes.map(wipe => if a.credits(wipe, seat, viewer) { wipe.own_faces() } else { 0 })
     == b.wipes.map(wipe => if b.credits(wipe, seat, viewer) { wipe.own_faces() } else { 0 })
   prove a.wipes.map(wipe => if a.credits(wipe, seat, viewer) { wipe.rivals_faces() } else { 0 })
