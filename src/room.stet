@@ -116,7 +116,7 @@ pub fn Room.join(edit self, id: ClientId, name: Name, now: MonotonicTime) -> Lis
 
   claim if succeeds
       and (old self).after_making_way(now) returns (ready, made_way)
-      and ready.tell_all(screen.join_news(name)) returns told
+      and ready.tell_all("{name} joined.\n") returns told
       and screen.welcome(name, @name, @labels(), @latest) returns text {
     result == made_way + told + [Message { to: id, text }]
   }

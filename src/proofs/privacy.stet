@@ -66,8 +66,7 @@ pub fn joining_keeps_secrets(
     prove identical(a, Room { ..ready_a, members: a.members })
       and identical(b, Room { ..ready_b, members: a.members })
     prove look_alike(a, b, viewer)
-    news = screen.join_news(name)
-    (told_a, told_b) = (ready_a.tell_all(news), ready_b.tell_all(news))
+    (told_a, told_b) = (ready_a.tell_all("{name} joined.\n"), ready_b.tell_all("{name} joined.\n"))
     welcome_a = screen.welcome(name, a.name, a.labels(), a.latest)
     welcome_b = screen.welcome(name, b.name, b.labels(), b.latest)
     prove told_a == told_b
