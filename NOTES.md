@@ -19,9 +19,9 @@
 
 ### Connections and rooms
 
-- A name of a player or a room is 1 to 12 letters or digits, and is shown in lower case. Case never matters in a command.
+- A name of a player or a room is 1 to 12 letters or digits, and is shown in lower case. No two players in a room share a name. Case never matters in a command.
 - A refusal begins with `!`, and leaves the connection open. A line of over 256 bytes closes it, and so does falling 128 KB behind in reading.
-- Anyone in a room may start a round. Whoever joins during one watches the wall, and is dealt into the next.
+- Anyone in a room may start a round. Whoever joins during one watches the wall, even under a leaver's name, and is dealt into the next.
 - The first wipe moves along by one player each round: at a deal, whoever last had it goes to the back of the line, even if they're away, and the first in line who isn't away wipes first. A newcomer joins at the back too, and `who` lists the line in order.
 - The roll call shows `bob`, `bob (away, 2 wins)` or `bot1 (easy, 2 wins)`. It and a round's opening line wrap between players, to fit 80 columns.
 - When the last person leaves, the room closes, bots and all. Whoever joins an empty room is told about bots.
@@ -47,7 +47,7 @@
 
 - Only `back`, or a wipe, a name (right or wrong) or a `start` that's accepted, ends being away. Being away makes no difference to the round that the player is in.
 - `back` tells the room `bob is back.`, and is refused from someone who isn't away. The other ways of coming back aren't announced.
-- Whoever is away at a deal watches that round, even if they then come back, and it isn't counted for them.
+- Whoever is away at a deal watches that round, even if they then come back, and it isn't counted for them. They keep their seat in the room and their place in the line.
 - Each prompt to someone who is away ends with the line `You're away. Type back to be dealt in.`, and none promises them the next round.
 
 ### The score
